@@ -1,0 +1,1 @@
+# files: legacy/stay_counter.py
