@@ -1,5 +1,7 @@
 // Short ways to write the values that tests use.
 import time { Date }
+import ./calendar { Day }
+import ./history { Trip }
 import ./old_counter { Crossing }
 
 pub fn date(text: Str) -> Date { Date.read(text) else panic("a test's date is valid") }
@@ -7,3 +9,7 @@ pub fn date(text: Str) -> Date { Date.read(text) else panic("a test's date is va
 pub fn enters(text: Str) -> Crossing { Crossing { date: date(text), direction: :entry } }
 
 pub fn leaves(text: Str) -> Crossing { Crossing { date: date(text), direction: :exit } }
+
+pub fn day(text: Str) -> Day { date(text).day_number() }
+
+pub fn trip(entry: Str, exit: Str) -> Trip { Trip { entry: day(entry), exit: day(exit) } }

@@ -1,0 +1,83 @@
+// A visitor's complete trips, and the count of the days that they cover.
+import ./calendar { Day, DayCount }
+
+// Both the day of entry and the day of exit are days in the country.
+pub data Trip { entry: Day, exit: Day } where entry <= exit
+
+pub spec fn was_present(trips: [Trip], day: Int) -> Bool {
+  any trip in trips { trip.entry <= day <= trip.exit }
+}
+
+// Counts the days in `from..until` that are in some trip. It goes by days and not by trips, so a
+// day counts once however many trips share it.
+pub spec fn days_present(trips: [Trip], from: Int, until: Int) -> Int {
+  decreases until - from
+  claim 0 <= result <= max(until - from, 0)
+
+  if until <= from { return 0 }
+  days_present(trips, from, until - 1) + Int(was_present(trips, until - 1))
+}
+
+pub proof fn days_add_up(trips: [Trip], from: Int, middle: Int, until: Int) {
+  require from <= middle <= until
+  claim days_present(trips, from, until)
+    == days_present(trips, from, middle) + days_present(trips, middle, until)
+}
+
+proof fn no_days_while_absent(trips: [Trip], from: Int, until: Int) {
+  require every trip in trips { trip.exit < from or until <= trip.entry }
+  claim days_present(trips, from, until) == 0
+}
+
+// The trips lie in `first..until`. Running totals over that span make each count a subtraction.
+pub type History { pub readonly trips: List<Trip>, first: Day, totals: List<DayCount> }
+  claim @totals.size >= 1
+  claim every trip in @trips {
+    @first <= trip.entry and trip.exit < @first + @totals.size - 1
+  }
+  claim every at, total in @totals { total == days_present(@trips, @first, @first + at) }
+
+pub fn History.new(take trips: List<Trip>) -> History {
+  claim result.trips == old trips
+
+  first = trips.map(trip => trip.entry).min() else return History { trips, first: 0, totals: [0] }
+  var last = first
+  for trip in trips { last = max(last, trip.exit) }
+
+  var totals: List<DayCount> = [0]
+  for is_present in presence(trips, first, last) {
+    totals.push(totals[totals.size - 1] + Int(is_present))
+  }
+
+  History { trips, first, totals }
+}
+
+// Says for each day from first to last whether it's in a trip.
+fn presence(trips: [Trip], first: Day, last: Day) -> List<Bool> {
+  require first <= last, every trip in trips { first <= trip.entry and trip.exit <= last }
+  claim result.size == last - first + 1
+  claim every at, is_present in result { is_present == was_present(trips, first + at) }
+
+  var marks = List.filled(last - first + 1, false)
+  for trip in trips {
+    for day in trip.entry..trip.exit + 1 { marks[day - first] = true }
+  }
+
+  marks
+}
+
+// Counts the days in the country from `from` up to, but not including, `until`.
+pub fn History.days_in(self, from: Int, until: Int) -> DayCount {
+  require from <= until
+  claim result == days_present(@trips, from, until)
+
+  @days_before(until) - @days_before(from)
+}
+
+fn History.days_before(self, day: Int) -> DayCount {
+  claim result == days_present(@trips, @first, day)
+
+  @totals[day.clamp(@first, @first + @totals.size - 1) - @first]
+}
+
+pub fn History.last_exit(self) -> Day? { @trips.map(trip => trip.exit).max() }
