@@ -1,7 +1,8 @@
 // Short ways to write the values that tests use.
 import time { Date }
-import ./calendar { Day }
+import ./calendar { Day, DayCount }
 import ./history { Trip }
+import ./limit { Limit, Rolling }
 import ./old_counter { Crossing }
 
 pub fn date(text: Str) -> Date { Date.read(text) else panic("a test's date is valid") }
@@ -13,3 +14,5 @@ pub fn leaves(text: Str) -> Crossing { Crossing { date: date(text), direction: :
 pub fn day(text: Str) -> Day { date(text).day_number() }
 
 pub fn trip(entry: Str, exit: Str) -> Trip { Trip { entry: day(entry), exit: day(exit) } }
+
+pub fn rolling(days: DayCount, window: DayCount) -> Limit { :rolling(Rolling { days, window }) }
