@@ -24,3 +24,22 @@ pub fn start_of_year(day: Day) -> Day {
   proof time.epoch_day_is_monotonic(time.date_of_epoch_day(day), new_year_date)
   new_year_date.day_number()
 }
+
+// A year has at least 365 days.
+pub proof fn same_year(day: Day, later: Day) {
+  require new_year(day) <= later < new_year(day) + 365
+  claim new_year(later) == new_year(day)
+
+  time.date_round_trip_from_day(later)
+  time.year_length(year_of(day))
+  time.epoch_day_is_monotonic(time.date_of_epoch_day(later), Date {
+    year: year_of(day),
+    month: 1,
+    day: 1,
+  })
+
+  time.epoch_day_is_monotonic(
+    Date { year: year_of(day), month: 12, day: 31 },
+    time.date_of_epoch_day(later),
+  )
+}

@@ -4,6 +4,8 @@ import ./calendar { Day, DayCount }
 // Both the day of entry and the day of exit are days in the country.
 pub data Trip { entry: Day, exit: Day } where entry <= exit
 
+pub fn Trip.length(self) -> DayCount { @exit - @entry + 1 }
+
 pub spec fn was_present(trips: [Trip], day: Int) -> Bool {
   any trip in trips { trip.entry <= day <= trip.exit }
 }

@@ -70,3 +70,50 @@ pub fn Limit.permits(self, past: History, entry: Day, day: Day) -> Bool {
 
   @count(past, entry, day) <= @allowance()
 }
+
+// True if a stay this long breaks the limit whenever it begins. A stay that crosses the new year
+// can use two years' days, and with 365 a year it can cross more than one.
+pub fn Limit.rules_out(self, length: Int) -> Bool {
+  match self {
+    :per_visit(days) => length > days
+    :yearly(days) => days < 365 and length > 2 * days
+    :rolling(rolling) => length > rolling.days
+  }
+}
+
+pub proof fn ruled_out_stay_breaks_limit(limit: Limit, trips: [Trip], entry: Day, exit: Day) {
+  require limit.rules_out(exit - entry + 1)
+  claim any day in entry..exit + 1 { not is_satisfied(limit, trips, entry, day) }
+
+  match limit {
+    :per_visit(_) => prove not is_satisfied(limit, trips, entry, exit)
+    :yearly(days) => {
+      // Count from the entry, or from the new year if one comes before the days run out.
+      start = max(entry, calendar.new_year(entry + days))
+      prove calendar.new_year(entry + days) == calendar.start_of_year(entry + days)
+      if start > entry { calendar.same_year(entry + days, start + days) }
+      split_at_entry(trips, entry, start + days, calendar.new_year(start + days), start + days + 1)
+      prove not is_satisfied(limit, trips, entry, start + days)
+    }
+    :rolling(rolling) => {
+      split_at_entry(trips, entry, exit, exit + 1 - rolling.window, exit + 1)
+      prove not is_satisfied(limit, trips, entry, exit)
+    }
+  }
+}
+
+// Entering later can only lower a day's count.
+pub proof fn later_entry_is_satisfied(limit: Limit, trips: [Trip], entry: Int, day: Int) {
+  require is_satisfied(limit, trips, entry, day)
+  claim is_satisfied(limit, trips, entry + 1, day)
+
+  later_entry_counts_less(trips, entry, day, calendar.new_year(day), day + 1)
+  if limit is :rolling(rolling) {
+    later_entry_counts_less(trips, entry, day, day + 1 - rolling.window, day + 1)
+  }
+}
+
+proof fn later_entry_counts_less(trips: [Trip], entry: Int, exit: Int, from: Int, until: Int) {
+  claim days_with_stay(trips, entry + 1, exit, from, until)
+    <= days_with_stay(trips, entry, exit, from, until)
+}

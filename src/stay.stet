@@ -36,3 +36,64 @@ pub fn last_permitted_day(limits: [Limit], past: History, entry: Day) -> Day? {
 
   last_day
 }
+
+// Finds the first day, from the planned entry on, on which a stay as long as the planned one may
+// begin. Returns none if there's none before the calendar ends.
+pub fn earliest_entry(limits: [Limit], past: History, planned: Trip) -> Day? {
+  spec nights = planned.exit - planned.entry
+  claim if result is some(found) {
+    planned.entry <= found
+      and found + nights <= last_day
+      and is_permitted(limits, past.trips, found, found + nights)
+  }
+
+  claim every earlier in planned.entry..(result else last_day + 1 - nights) {
+    not is_permitted(limits, past.trips, earlier, earlier + nights)
+  }
+
+  length = planned.length()
+
+  // Without this, each visitor's search would run to the end of the calendar.
+  if limits.first_where(one => one.rules_out(length)) is some(ruling) {
+    prove every earlier in planned.entry..last_day + 1 - nights {
+      not is_permitted(limits, past.trips, earlier, earlier + nights)
+    } by {
+      limit.ruled_out_stay_breaks_limit(ruling, past.trips, earlier, earlier + nights)
+    }
+
+    return none
+  }
+
+  // The days in `entry..day` are permitted. They stay so when the entry moves later, so the search
+  // never goes back to one.
+  var entry: Int = planned.entry, day: Int = planned.entry
+  while entry + length - 1 <= last_day {
+    invariant planned.entry <= entry <= day <= entry + length
+    invariant is_permitted(limits, past.trips, entry, day - 1)
+    invariant every earlier in planned.entry..entry {
+      not is_permitted(limits, past.trips, earlier, earlier + nights)
+    }
+
+    if day == entry + length { return entry }
+    if permits_day(limits, past, entry, day) {
+      day += 1
+    } else {
+      proof later_entry_is_permitted(limits, past.trips, entry, day - 1)
+      entry += 1
+      day = max(day, entry)
+    }
+  }
+
+  none
+}
+
+proof fn later_entry_is_permitted(limits: [Limit], trips: [Trip], entry: Int, exit: Int) {
+  require is_permitted(limits, trips, entry, exit)
+  claim is_permitted(limits, trips, entry + 1, exit)
+
+  prove every day in entry..exit + 1 {
+    every one in limits { is_satisfied(one, trips, entry + 1, day) }
+  } by {
+    limit.later_entry_is_satisfied(one, trips, entry, day)
+  }
+}

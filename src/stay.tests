@@ -37,3 +37,33 @@ test "365 days a year lasts until the end of a leap year" {
 test "no stay goes past the end of the calendar" {
   expect last([:per_visit(90)], [], "9999-12-30") == day("9999-12-31")
 }
+
+fn earliest(limits: [Limit], take trips: List<Trip>, from: Str, length: Int) -> Day? {
+  earliest_entry(limits, History(trips), Trip { entry: day(from), exit: day(from) + length - 1 })
+}
+
+test "a stay that fits may begin as planned" {
+  expect earliest([:per_visit(30)], [], "2027-02-01", 30) == day("2027-02-01")
+}
+
+test "a stay waits until old days leave the window as fast as it adds new ones" {
+  eighty_days = trip("2026-01-01", "2026-03-21")
+  expect earliest([rolling(90, 180)], [eighty_days], "2026-04-01", 11) == day("2026-06-20")
+}
+
+test "a stay longer than a year's days has to cross the new year" {
+  expect earliest([:yearly(10)], [], "2027-02-01", 20) == day("2027-12-22")
+  expect earliest([:yearly(10)], [trip("2027-01-01", "2027-01-01")], "2027-02-01", 20)
+    == day("2028-12-22")
+}
+
+test "a stay that's too long for a limit can never begin" {
+  expect earliest([:per_visit(30)], [], "2027-02-01", 31) is none
+  expect earliest([:yearly(10)], [], "2027-02-01", 21) is none
+  expect earliest([rolling(90, 180)], [], "2027-02-01", 91) is none
+  expect earliest([:yearly(10)], [], "9999-02-01", 11) is none
+}
+
+test "six years at 365 days each have to wait for 2100, which isn't a leap year" {
+  expect earliest([:yearly(365)], [], "2027-01-01", 6 * 365) == day("2096-01-02")
+}
