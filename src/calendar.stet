@@ -43,3 +43,12 @@ pub proof fn same_year(day: Day, later: Day) {
     time.date_of_epoch_day(later),
   )
 }
+
+pub proof fn years_are_in_order(day: Day, later: Day) {
+  require day <= later
+  claim year_of(day) <= year_of(later)
+
+  time.date_round_trip_from_day(day)
+  time.date_round_trip_from_day(later)
+  time.epoch_day_is_monotonic(time.date_of_epoch_day(later), time.date_of_epoch_day(day))
+}

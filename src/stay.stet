@@ -1,7 +1,9 @@
 // How long a stay may last, and how soon it may begin.
+part no_overstay
+
 import ./calendar { Day, last_day }
 import ./history { History, Trip }
-import ./limit { Limit, is_satisfied }
+import ./limit { Limit, Rolling, YearlyDays, days_with_stay, is_satisfied }
 
 pub spec fn is_permitted_day(limits: [Limit], trips: [Trip], entry: Int, day: Int) -> Bool {
   every one in limits { is_satisfied(one, trips, entry, day) }
