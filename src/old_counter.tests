@@ -1,7 +1,5 @@
 // These call the real Python module, and pin down its faults as well as what it gets right.
-import ./samples { date, enters, leaves }
-
-fn whole(entry: Str, exit: Str) -> Pair { Pair { entry: date(entry), exit: date(exit) } }
+import ./samples { date, enters, leaves, whole }
 
 test "records are paired in order of date" {
   crossings = [
