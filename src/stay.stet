@@ -21,12 +21,16 @@ fn permits_day(limits: [Limit], past: History, entry: Day, day: Day) -> Bool {
   limits.all(one => one.permits(past, entry, day))
 }
 
+// A stay from `entry` is permitted exactly if it ends by `found`.
+pub spec fn is_last_permitted_day(found: Day?, limits: [Limit], trips: [Trip], entry: Int) -> Bool {
+  (if found is some(last) { entry <= last }) and every exit in entry..last_day + 1 {
+    is_permitted(limits, trips, entry, exit) == (found is some(last) and exit <= last)
+  }
+}
+
 // Returns none if even the day of entry would break a limit.
 pub fn last_permitted_day(limits: [Limit], past: History, entry: Day) -> Day? {
-  claim if result is some(last) { entry <= last }
-  claim every exit in entry..last_day + 1 {
-    is_permitted(limits, past.trips, entry, exit) == (result is some(last) and exit <= last)
-  }
+  claim is_last_permitted_day(result, limits, past.trips, entry)
 
   for day in entry..last_day + 1 {
     invariant is_permitted(limits, past.trips, entry, day - 1)
@@ -39,21 +43,28 @@ pub fn last_permitted_day(limits: [Limit], past: History, entry: Day) -> Day? {
   last_day
 }
 
+// The planned stay is permitted if it's put off until `found`, and not if it begins any sooner.
+pub spec fn is_earliest_entry(found: Day?, limits: [Limit], trips: [Trip], planned: Trip) -> Bool {
+  nights = planned.exit - planned.entry
+  is_allowed = if found is some(entry) {
+    planned.entry <= entry <= last_day - nights
+      and is_permitted(limits, trips, entry, entry + nights)
+  } else {
+    true
+  }
+
+  is_allowed and every earlier in planned.entry..(found else last_day + 1 - nights) {
+    not is_permitted(limits, trips, earlier, earlier + nights)
+  }
+}
+
 // Finds the first day, from the planned entry on, on which a stay as long as the planned one may
 // begin. Returns none if there's none before the calendar ends.
 pub fn earliest_entry(limits: [Limit], past: History, planned: Trip) -> Day? {
-  spec nights = planned.exit - planned.entry
-  claim if result is some(found) {
-    planned.entry <= found
-      and found + nights <= last_day
-      and is_permitted(limits, past.trips, found, found + nights)
-  }
-
-  claim every earlier in planned.entry..(result else last_day + 1 - nights) {
-    not is_permitted(limits, past.trips, earlier, earlier + nights)
-  }
+  claim is_earliest_entry(result, limits, past.trips, planned)
 
   length = planned.length()
+  spec nights = length - 1
 
   // Without this, each visitor's search would run to the end of the calendar.
   if limits.first_where(one => one.rules_out(length)) is some(ruling) {
