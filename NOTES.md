@@ -3,7 +3,7 @@
 ## Open questions
 - **Does leaving and returning on one day begin a new visit?** The spec only says that the day counts once. Here it does begin one, so the per-visit count starts again, while the yearly and rolling counts carry on.
 - **Should a past overstay bar the next trip?** Here it doesn't. Its days count like any others.
-- **What if a record is dated after the planned entry?** The spec asks about the next trip, so here that visitor's answer is undecided.
+- **What if a record is dated after the planned entry?** The spec asks about the next trip, so here that visitor's answer is undecided. The old counter's verdict isn't held against it then, though its counted days are.
 - **Which allowance did the old counter enforce?** The spec gives none, so it gets the user's yearly limit. Without one, it approves every stay.
 
 ## Rules that must always hold

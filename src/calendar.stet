@@ -9,6 +9,8 @@ pub const last_day: Day = 2_932_896  // 9999-12-31
 // A number of days, up to as many as the calendar has.
 pub type DayCount = Int where 0 <= it <= 3_652_425
 
+pub fn date(day: Day) -> Date { Date.from_day_number(day) }
+
 pub spec fn year_of(day: Int) -> Int { time.date_of_epoch_day(day).year }
 
 // The first of January on or before this day.
@@ -19,7 +21,7 @@ pub spec fn new_year(day: Int) -> Int {
 pub fn start_of_year(day: Day) -> Day {
   claim result == new_year(day) and result <= day
 
-  new_year_date = Date { year: Date.from_day_number(day).year, month: 1, day: 1 }
+  new_year_date = Date { year: date(day).year, month: 1, day: 1 }
   proof time.date_round_trip_from_day(day)
   proof time.epoch_day_is_monotonic(time.date_of_epoch_day(day), new_year_date)
   new_year_date.day_number()

@@ -1,4 +1,5 @@
 // A visitor's complete trips, and the count of the days that they cover.
+import time { Date }
 import ./calendar { Day, DayCount }
 
 // Both the day of entry and the day of exit are days in the country.
@@ -83,3 +84,15 @@ fn History.days_before(self, day: Int) -> DayCount {
 }
 
 pub fn History.last_exit(self) -> Day? { @trips.map(trip => trip.exit).max() }
+
+pub fn History.days_in_year(self, year: time.Year) -> DayCount {
+  claim result == days_present(
+    @trips,
+    time.epoch_day(Date { year, month: 1, day: 1 }),
+    time.epoch_day(Date { year, month: 12, day: 31 }) + 1,
+  )
+
+  first = Date { year, month: 1, day: 1 }
+  last = Date { year, month: 12, day: 31 }
+  @days_in(first.day_number(), last.day_number() + 1)
+}

@@ -11,7 +11,7 @@ pub port OldCounter {
   // Pairs one visitor's records, in order of date. Those of one day keep the order given.
   pair(crossings: [Crossing]) readonly -> List<Pair>
 
-  days_by_year(pairs: [Pair]) readonly -> Map<Int, Int>
+  days_by_year(pairs: [Pair]) readonly -> Map<time.Year, Int>
 
   approves(pairs: [Pair], entry: Date, exit: Date, yearly_limit: Int?) readonly -> Bool
 }

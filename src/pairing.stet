@@ -28,8 +28,25 @@ pub spec fn are_trips_of(ordered: [Crossing], trips: [Trip]) -> Bool {
   }
 }
 
+pub spec fn has_an_exit_for_each_entry(crossings: [Crossing]) -> Bool {
+  crossings.count(one => one.direction is :entry) == crossings.count(one => one.direction is :exit)
+}
+
+proof fn trips_are_balanced(ordered: [Crossing], trips: [Trip]) {
+  require are_trips_of(ordered, trips)
+  claim has_an_exit_for_each_entry(ordered)
+  decreases trips.size
+
+  if trips.is_empty() { return }
+  last = trips.size - 1
+  prove ordered[2 * last].direction is :entry and ordered[2 * last + 1].direction is :exit
+  trips_are_balanced(ordered[..2 * last], trips[..last])
+  prove ordered == ordered[..2 * last] + [ordered[2 * last], ordered[2 * last + 1]]
+}
+
 pub fn check(crossings: [Crossing], pairs: [Pair]) -> Paired {
   claim if succeeds and result is :complete(past) { are_trips_of(in_order(crossings), past.trips) }
+  claim if succeeds and result is :complete(_) { has_an_exit_for_each_entry(crossings) }
 
   ordered = in_order(crossings)
   var trips = List<Trip>(), gaps = List<Gap>(), at: Size = 0
@@ -57,5 +74,8 @@ pub fn check(crossings: [Crossing], pairs: [Pair]) -> Paired {
   }
 
   if at != ordered.size { fail WrongPairing {} }
-  if gaps.is_empty() { :complete(History(trips)) } else { :incomplete(gaps) }
+  if not gaps.is_empty() { return :incomplete(gaps) }
+
+  proof trips_are_balanced(ordered, trips)
+  :complete(History(trips))
 }
