@@ -1,0 +1,50 @@
+import ./samples { enters, leaves }
+
+const header = "visitor,date,direction\n"
+
+test "rows are grouped by visitor, and keep their order" {
+  expect parse("{header}Bo,2026-02-01,exit\nAna,2026-01-01,entry\nBo,2026-01-01,entry\n") == [
+    Visitor { name: "Bo", crossings: [leaves("2026-02-01"), enters("2026-01-01")] },
+    Visitor { name: "Ana", crossings: [enters("2026-01-01")] },
+  ]
+}
+
+test "case, spaces and the way an accent was typed don't split a history" {
+  expect parse("{header}Zoë,2026-01-01,entry\n ZOE\u{308} , 2026-01-02 , Exit\n")
+    == [Visitor { name: "Zoë", crossings: [enters("2026-01-01"), leaves("2026-01-02")] }]
+}
+
+test "a spreadsheet's export is read by its column names" {
+  expect parse("\u{feff}Date,Port,Direction,Visitor\r\n2026-01-01,Air,entry,\"Ruiz, Ana\"\r\n")
+    == [Visitor { name: "Ruiz, Ana", crossings: [enters("2026-01-01")] }]
+}
+
+test "a row with only a name lists a first-time visitor" {
+  expect parse("{header}Ana,,\n") == [Visitor { name: "Ana" }]
+}
+
+test "a row that can't be read is never skipped" {
+  bad_date = each("", "2026-02-29", "1/2/2026", "0000-01-01")
+  expect parse("{header}Ana,,\nAna,{bad_date},exit\n") fails InvalidRow {
+    line: 3,
+    problem: :bad_date,
+  }
+
+  expect parse("{header}Ana,2026-01-01,\n") fails InvalidRow { line: 2, problem: :bad_direction }
+  expect parse("{header} ,2026-01-01,entry\n") fails InvalidRow { line: 2, problem: :no_name }
+  expect parse("{header}Ana,2026-01-01\n") fails csv.ParseError { line: 2, .. }
+}
+
+test "the header is required" {
+  expect parse(each("", "visitor,date\n", "Ana,2026-01-01,entry\n")) fails InvalidRow {
+    line: 1,
+    problem: :missing_column,
+  }
+}
+
+test "damaged records don't cause a panic" (position: u8, new_byte: u8?) {
+  var bytes = copy "{header}\"A, b\",2026-01-01,entry\nBo,,\n".bytes
+  at = Int(position) % bytes.size
+  if new_byte is some(byte) { bytes[at] = byte } else { bytes.truncate(at) }
+  _ = parse(bytes.utf8_lossy()) catch _ { return }
+}
