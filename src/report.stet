@@ -1,0 +1,106 @@
+// The words that staff read.
+import printf
+import unicode
+import ./answer { Decision, Question }
+import ./calendar { Day, date }
+import ./limit { Limit }
+import ./pairing { Gap }
+import ./review { Review, YearCount }
+
+pub fn heading(question: Question) -> Text {
+  planned = question.planned
+  "Planned stay: {days(planned.length())}, {date(planned.entry)} to {date(planned.exit)}\n"
+    + "Limits: {describe_limits(question.limits)}\n"
+}
+
+pub fn visitor(name: Str, found: Review, question: Question) -> Text {
+  var rows: List<List<Text>> = match found.answer {
+    :decided(decision) => decision_rows(decision, question.planned.entry)
+    :missing_records(gaps) => gaps.map(gap => row("To resolve", describe_gap(gap)))
+    :later_trip(exit) => [
+      row("To resolve", "the records run to {date(exit)}, after the planned entry"),
+    ]
+  }
+
+  for count in found.years { rows.push(year_row(count)) }
+  rows.push(row("Old counter", found.old_verdict().name))
+  if found.is_misjudged() { rows.push(row("MISJUDGED", describe_faults(found))) }
+
+  var text = "{printf.replace_control_chars(name)}: {found.answer.verdict().name}\n"
+  for line in unicode.format_table(rows, []).lines() { text.add("  {line}\n") }
+  text
+}
+
+pub fn summary(misjudged: Int, total: Int) -> Text {
+  "The old counter misjudges {misjudged.with_commas()} of {total.with_noun("history", "histories")}.\n"
+}
+
+fn row(label: Str, value: Str) -> List<Text> { [label, value] }
+
+fn days(count: Int) -> Text { count.with_noun("day") }
+
+fn decision_rows(decision: Decision, entry: Day) -> List<List<Text>> {
+  cause = if decision.ended_by.is_empty() {
+    "the end of the calendar"
+  } else {
+    describe_limits(decision.ended_by)
+  }
+
+  last = if decision.last_permitted_day is some(day) {
+    "{date(day)} ({days(day - entry + 1)})"
+  } else {
+    "none"
+  }
+
+  earliest = if decision.earliest_entry is some(day) {
+    "{date(day)}"
+  } else {
+    "none for a stay this long"
+  }
+
+  counts =
+    decision.counts_on_entry.map(((one, count)) => "{count.with_commas()} of {describe_limit(one)}")
+  [
+    row("Last permitted day", last),
+    row("Limited by", cause),
+    row("Earliest entry", earliest),
+    row("Count on entry day", counts.join("; ")),
+  ]
+}
+
+fn year_row(count: YearCount) -> List<Text> {
+  new_days = if count.new_days is some(number) { "{number}" } else { "undecided" }
+  row("Days in {count.year}", "old {count.old_days}, new {new_days}")
+}
+
+fn describe_limits(limits: [Limit]) -> Text { limits.map(one => describe_limit(one)).join("; ") }
+
+fn describe_limit(one: Limit) -> Text {
+  match one {
+    :per_visit(count) => "{days(count)} per visit"
+    :yearly(count) => "{days(count)} per calendar year"
+    :rolling(rolling) => "{days(rolling.days)} in any {rolling.window.with_commas()}"
+  }
+}
+
+fn describe_gap(gap: Gap) -> Text {
+  match gap {
+    :no_exit(entry) => "the entry on {entry} has no exit record"
+    :no_entry(exit) => "the exit on {exit} has no entry record"
+  }
+}
+
+fn describe_faults(found: Review) -> Text {
+  var faults = List<Text>()
+  if found.has_wrong_verdict() {
+    faults.push(match found.answer.verdict() {
+      :approved => "refuses a stay that the limits allow"
+      :refused => "approves a stay that breaks a limit"
+      :undecided => "gives a verdict though a record is missing"
+    })
+  }
+
+  years = found.years.filter(count => count.is_miscounted()).map(count => "{count.year}")
+  if not years.is_empty() { faults.push("miscounts {years.join(", ")}") }
+  "the old counter {faults.join(", and ")}"
+}
