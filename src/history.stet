@@ -27,11 +27,6 @@ pub proof fn days_add_up(trips: [Trip], from: Int, middle: Int, until: Int) {
     == days_present(trips, from, middle) + days_present(trips, middle, until)
 }
 
-proof fn no_days_while_absent(trips: [Trip], from: Int, until: Int) {
-  require every trip in trips { trip.exit < from or until <= trip.entry }
-  claim days_present(trips, from, until) == 0
-}
-
 // The trips lie in `first..until`. Running totals over that span make each count a subtraction.
 pub type History { pub readonly trips: List<Trip>, first: Day, totals: List<DayCount> }
   claim @totals.size >= 1

@@ -2,8 +2,25 @@
 import ./calendar { Day, DayCount }
 import ./history { History, Trip, days_present, was_present }
 
+// A limit has to allow fewer days than its period can have, or it would limit nobody. That also
+// catches 180/90 written for 90/180.
 pub type YearlyDays = DayCount where it <= 365
 pub data Rolling { days: DayCount, window: DayCount } where days < window
+
+pub Rolling is Shown {
+  fn text(self) -> Text { "{@days}/{@window}" }
+}
+
+pub Rolling is FromText {
+  misfit = "must be DAYS/WINDOW with fewer days than the window has, as in 90/180"
+
+  fn read(text: Str) -> Rolling? {
+    (days_text, window_text) = text.cut('/')
+    days = try DayCount.of(try days_text.to_int())
+    window = try DayCount.of(try (try window_text).to_int())
+    if days < window { Rolling { days, window } } else { none }
+  }
+}
 
 pub type Limit = per_visit(DayCount) | yearly(YearlyDays) | rolling(Rolling)
 

@@ -28,3 +28,10 @@ test "a limit may be reached but not passed" {
   expect Limit.yearly(11).permits(past, entry, entry)
   expect not Limit.yearly(10).permits(past, entry, entry)
 }
+
+expect Rolling.read("90/180") == Rolling { days: 90, window: 180 }
+
+test "a rolling limit needs two numbers, the smaller first" {
+  expect Rolling.read(each("180/90", "90/90", "90", "90/", "-1/5", "1/2/3", "1/99999999999"))
+    is none
+}

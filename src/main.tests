@@ -1,0 +1,86 @@
+// These run the real main, and the real Python module, on a simulated machine.
+import server/scenarios { CommandResult, run_command }
+import ./old_counter { OldCounter }
+
+const two_visitors = """
+  visitor,date,direction
+  Ana,2026-12-01,entry
+  Bo,,
+  Ana,2026-12-31,exit
+  """
+
+const plan = "--entry 2027-02-01 --days 10"
+
+fn with_tool(scene: fn()) {
+  scenarios.run(main, autostart: false, files: [("in", two_visitors)], scene)
+}
+
+fn refusal(exit_code: u8, message: Str) -> CommandResult {
+  CommandResult { exit_code, stderr: "days-left: {message}\n" }
+}
+
+test "every visitor is reviewed under every limit" with scenarios {
+  expected = """
+    Planned stay: 10 days, 2027-02-01 to 2027-02-10
+    Limits: 20 days per visit; 90 days per calendar year; 40 days in any 90; 100 days in any 365
+
+    Ana: refused
+      Last permitted day  2027-02-09 (9 days)
+      Limited by          40 days in any 90
+      Earliest entry      2027-02-20
+      Count on entry day  1 of 20 days per visit; 1 of 90 days per calendar year; 32 of 40 days in any 90; 32 of 100 days in any 365
+      Days in 2026        old 31, new 31
+      Old counter         approved
+      MISJUDGED           the old counter approves a stay that breaks a limit
+
+    Bo: approved
+      Last permitted day  2027-02-20 (20 days)
+      Limited by          20 days per visit
+      Earliest entry      2027-02-01
+      Count on entry day  1 of 20 days per visit; 1 of 90 days per calendar year; 1 of 40 days in any 90; 1 of 100 days in any 365
+      Old counter         approved
+
+    The old counter misjudges 1 of 2 histories.
+
+    """
+  limits = "--yearly 90 --per-visit 20 --rolling 40/90 --rolling 100/365"
+  with_tool(() => {
+    expect run_command("in {plan} {limits}") == CommandResult { stdout: expected }
+    expect run_command("- {plan} {limits}", input: two_visitors)
+      == CommandResult { stdout: expected }
+  })
+}
+
+test "a question that makes no sense is refused" with scenarios {
+  with_tool(() => {
+    expect run_command("in {plan}")
+      == refusal(2, "give at least one of --per-visit, --yearly and --rolling")
+    for stay in ["--entry 9999-12-31 --days 2", "--entry 0000-12-31 --days 2"] {
+      expect run_command("in {stay} --yearly 9")
+        == refusal(2, "the planned stay must lie in the years 1 to 9999")
+    }
+
+    expect run_command("in --entry 2027-02-01 --days 0 --yearly 9").exit_code == 2
+    for bad in ["--yearly 366", "--per-visit -1", "--rolling 180/90"] {
+      expect run_command("in {plan} {bad}").exit_code == 2
+    }
+  })
+}
+
+test "records that can't be read give no answers" with scenarios {
+  with_tool(() => {
+    expect run_command("x {plan} --yearly 9") == refusal(1, "\"x\": no such file or folder")
+    expect run_command("- {plan} --yearly 9", input: "{two_visitors}\nBo,2026-01-01,out")
+      == refusal(1, "line 5: the direction must be entry or exit")
+    scenarios.write_file("latin1", [0xe9])
+    expect run_command("latin1 {plan} --yearly 9") == refusal(1, "the records aren't UTF-8")
+  })
+}
+
+test "a pairing that loses a trip gives no answers" with scenarios {
+  OldCounter.pair.answer_next([])
+  with_tool(() => {
+    expect run_command("in {plan} --yearly 9")
+      == refusal(4, "the old module's pairing doesn't match the records of Ana")
+  })
+}
