@@ -25,10 +25,15 @@ data Options {
   per_visit: List<DayCount>,  // allow N days in one visit
   yearly: List<YearlyDays>,   // allow N days in a calendar year
   rolling: List<Rolling>,     // allow DAYS in any WINDOW days, as in 90/180
+  visitor: Text?,             // review only this visitor
+  misjudged: Bool,            // show only the histories that the old counter misjudges
 }
 
 Options is cli.Cli {
-  file as "RECORDS", entry as "--entry DATE", rolling as "--rolling DAYS/WINDOW"
+  file as "RECORDS",
+  entry as "--entry DATE",
+  rolling as "--rolling DAYS/WINDOW",
+  visitor as "--visitor NAME"
 }
 
 table Exit      | code: u8 {
@@ -76,7 +81,18 @@ fn read_visitors(file: cli.FileOrDash) -> List<Visitor> {
   }
 }
 
-fn review_all(visitors: [Visitor], question: Question) -> Text {
+// An unknown name is more likely a slip than a first-time visitor, who would get every day.
+fn choose(take visitors: List<Visitor>, wanted: Text?) -> List<Visitor> {
+  name = wanted else return visitors
+  visitors.retain(visitor => visitor.is_named(name))
+  if visitors.is_empty() {
+    fail Failure { exit: :bad_usage, message: "the records have no visitor named {name}" }
+  }
+
+  visitors
+}
+
+fn review_all(visitors: [Visitor], question: Question, only_misjudged: Bool) -> Text {
   var text = report.heading(question), misjudged = 0
   for visitor in visitors {
     found = review.of_visitor(visitor.crossings, question) catch _ {
@@ -86,7 +102,7 @@ fn review_all(visitors: [Visitor], question: Question) -> Text {
       }
     }
 
-    if found.is_misjudged() { misjudged += 1 }
+    if found.is_misjudged() { misjudged += 1 } else if only_misjudged { continue }
     text.add("\n{report.visitor(visitor.name, found, question)}")
   }
 
@@ -95,7 +111,8 @@ fn review_all(visitors: [Visitor], question: Question) -> Text {
 
 fn run(options: Options) {
   question = options.question()
-  text = review_all(read_visitors(options.file), question)
+  visitors = choose(read_visitors(options.file), options.visitor)
+  text = review_all(visitors, question, options.misjudged)
   io.write_stdout(text) catch e {
     fail Failure { exit: :output_lost, message: "the output is incomplete: {e}" }
   }

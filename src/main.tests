@@ -84,3 +84,21 @@ test "a pairing that loses a trip gives no answers" with scenarios {
       == refusal(4, "the old module's pairing doesn't match the records of Ana")
   })
 }
+
+test "--misjudged leaves out the histories that the counters agree on" with scenarios {
+  with_tool(() => {
+    text = run_command("in {plan} --rolling 40/90 --misjudged").stdout
+    expect text.contains("Ana: refused") and not text.contains("Bo:")
+    expect text.ends_with("misjudges 1 of 2 histories.\n")
+  })
+}
+
+test "--visitor reviews one visitor, who has to be in the records" with scenarios {
+  with_tool(() => {
+    text = run_command("in {plan} --rolling 40/90 --visitor bo").stdout
+    expect text.contains("Bo: approved") and not text.contains("Ana:")
+    expect text.ends_with("misjudges 0 of 1 history.\n")
+    expect run_command("in {plan} --yearly 9 --visitor Anna")
+      == refusal(2, "the records have no visitor named Anna")
+  })
+}
