@@ -6,8 +6,9 @@ pub type Day = time.DayNumber
 pub const first_day: Day = -719_528  // 0000-01-01
 pub const last_day: Day = 2_932_896  // 9999-12-31
 
-// A number of days, up to as many as the calendar has.
-pub type DayCount = Int where 0 <= it <= 3_652_425
+pub const total_days = 3_652_425
+
+pub type DayCount = Int where 0 <= it <= total_days
 
 pub fn date(day: Day) -> Date { Date.from_day_number(day) }
 

@@ -4,7 +4,7 @@ import ./history { History, Trip, days_present, was_present }
 
 // A limit has to allow fewer days than its period can have, or it would limit nobody. That also
 // catches 180/90 written for 90/180.
-pub type YearlyDays = DayCount where it <= 365
+pub type YearlyDays = Int where 0 <= it <= 365
 pub data Rolling { days: DayCount, window: DayCount } where days < window
 
 pub Rolling is Shown {

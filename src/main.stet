@@ -14,7 +14,7 @@ import ./records { Visitor }
 import ./report
 import ./review
 
-type StayLength = DayCount where it >= 1
+type StayLength = Int where 1 <= it <= calendar.total_days
 
 // Says how long each visitor may stay on the next trip, and whom the old counter misjudges.
 // RECORDS is a CSV file with the columns visitor, date and direction.
