@@ -1,0 +1,35 @@
+#!/bin/sh
+# Runs the built program, $PROGRAM, on the invented histories and on large inputs.
+set -eu
+examples=$(dirname "$0")/../examples
+
+"$PROGRAM" "$examples/histories.csv" --entry 2027-03-01 --days 30 \
+  --per-visit 45 --yearly 60 --rolling 90/180 > out
+diff "$examples/report.txt" out
+
+code=0
+"$PROGRAM" missing.csv --entry 2027-03-01 --days 30 --yearly 60 2> err || code=$?
+test "$code" = 1
+grep -q 'no such file' err
+
+# 10,000 visitors, of whom every tenth leaves and returns on one day.
+awk 'BEGIN {
+  print "visitor,date,direction"
+  for (n = 0; n < 10000; n++) {
+    printf "V%d,2026-01-01,entry\nV%d,2026-01-10,exit\n", n, n
+    printf "V%d,2026-01-%d,entry\nV%d,2026-01-20,exit\n", n, n % 10 ? 11 : 10, n
+  }
+}' > many.csv
+"$PROGRAM" many.csv --entry 2027-03-01 --days 30 --yearly 60 --rolling 90/180 > out
+test "$(tail -n 1 out)" = 'The old counter misjudges 1,000 of 10,000 histories.'
+
+# A stay that's too long for a limit mustn't cost each visitor a search of the whole calendar.
+timeout 120 "$PROGRAM" many.csv --entry 2027-03-01 --days 121 --yearly 60 > out
+test "$(grep -c 'none for a stay this long' out)" = 10000
+
+# The longest trip and the longest window that the calendar allows.
+printf 'visitor,date,direction\nAna,0001-01-01,entry\nAna,9999-12-30,exit\n' > long.csv
+"$PROGRAM" long.csv --entry 9999-12-30 --days 2 --yearly 365 --rolling 3652058/3652425 > out
+grep -qF 'Last permitted day  9999-12-30 (1 day)' out
+grep -qF '3,652,058 of 3,652,058 days' out
+test "$(grep -c 'Days in' out)" = 9999
