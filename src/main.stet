@@ -1,6 +1,8 @@
 // days-left RECORDS --entry DATE --days N LIMIT...
 //
 // Reads the options and the records, and prints a review of each visitor.
+must only panic explicitly
+
 import cli
 import csv
 import io
