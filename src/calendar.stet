@@ -23,8 +23,6 @@ pub fn start_of_year(day: Day) -> Day {
   claim result == new_year(day) and result <= day
 
   new_year_date = Date { year: date(day).year, month: 1, day: 1 }
-  proof time.date_round_trip_from_day(day)
-  proof time.epoch_day_is_monotonic(time.date_of_epoch_day(day), new_year_date)
   new_year_date.day_number()
 }
 
@@ -34,24 +32,9 @@ pub proof fn same_year(day: Day, later: Day) {
   claim new_year(later) == new_year(day)
 
   time.date_round_trip_from_day(later)
-  time.year_length(year_of(day))
-  time.epoch_day_is_monotonic(time.date_of_epoch_day(later), Date {
-    year: year_of(day),
-    month: 1,
-    day: 1,
-  })
-
-  time.epoch_day_is_monotonic(
-    Date { year: year_of(day), month: 12, day: 31 },
-    time.date_of_epoch_day(later),
-  )
 }
 
 pub proof fn years_are_in_order(day: Day, later: Day) {
   require day <= later
   claim year_of(day) <= year_of(later)
-
-  time.date_round_trip_from_day(day)
-  time.date_round_trip_from_day(later)
-  time.epoch_day_is_monotonic(time.date_of_epoch_day(later), time.date_of_epoch_day(day))
 }

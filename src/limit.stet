@@ -103,18 +103,15 @@ pub proof fn ruled_out_stay_breaks_limit(limit: Limit, trips: [Trip], entry: Day
   claim any day in entry..exit + 1 { not is_satisfied(limit, trips, entry, day) }
 
   match limit {
-    :per_visit(_) => prove not is_satisfied(limit, trips, entry, exit)
+    // These are broken by the stay's last day.
+    :per_visit(_) | :rolling(_) => prove not is_satisfied(limit, trips, entry, exit)
     :yearly(days) => {
       // Count from the entry, or from the new year if one comes before the days run out.
       start = max(entry, calendar.new_year(entry + days))
-      prove calendar.new_year(entry + days) == calendar.start_of_year(entry + days)
       if start > entry { calendar.same_year(entry + days, start + days) }
-      split_at_entry(trips, entry, start + days, calendar.new_year(start + days), start + days + 1)
+
+      // That's the first day too many.
       prove not is_satisfied(limit, trips, entry, start + days)
-    }
-    :rolling(rolling) => {
-      split_at_entry(trips, entry, exit, exit + 1 - rolling.window, exit + 1)
-      prove not is_satisfied(limit, trips, entry, exit)
     }
   }
 }
@@ -123,14 +120,4 @@ pub proof fn ruled_out_stay_breaks_limit(limit: Limit, trips: [Trip], entry: Day
 pub proof fn later_entry_is_satisfied(limit: Limit, trips: [Trip], entry: Int, day: Int) {
   require is_satisfied(limit, trips, entry, day)
   claim is_satisfied(limit, trips, entry + 1, day)
-
-  later_entry_counts_less(trips, entry, day, calendar.new_year(day), day + 1)
-  if limit is :rolling(rolling) {
-    later_entry_counts_less(trips, entry, day, day + 1 - rolling.window, day + 1)
-  }
-}
-
-proof fn later_entry_counts_less(trips: [Trip], entry: Int, exit: Int, from: Int, until: Int) {
-  claim days_with_stay(trips, entry + 1, exit, from, until)
-    <= days_with_stay(trips, entry, exit, from, until)
 }

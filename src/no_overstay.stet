@@ -16,7 +16,6 @@ pub proof fn no_window_is_overfilled(
   claim days_with_stay(trips, taken.entry, taken.exit, from, from + rolling.window) <= rolling.days
 
   last = min(taken.exit, from + rolling.window - 1)
-  prove is_satisfied(:rolling(rolling), trips, taken.entry, last)
   counted_by_last_day(trips, taken, from, from + rolling.window, last + 1 - rolling.window, last)
 }
 
@@ -36,9 +35,11 @@ pub proof fn no_year_is_overfilled(
 
   last = min(taken.exit, to)
   prove is_satisfied(:yearly(days), trips, taken.entry, last)
+
+  // That day is in the period's year, so its count takes in the whole period.
   calendar.years_are_in_order(from, last)
-  calendar.years_are_in_order(last, to)
-  prove calendar.new_year(last) == calendar.start_of_year(from)
+
+  // Nothing later counts.
   counted_by_last_day(trips, taken, from, to + 1, calendar.new_year(last), last)
 }
 

@@ -39,9 +39,7 @@ proof fn trips_are_balanced(ordered: [Crossing], trips: [Trip]) {
 
   if trips.is_empty() { return }
   last = trips.size - 1
-  prove ordered[2 * last].direction is :entry and ordered[2 * last + 1].direction is :exit
   trips_are_balanced(ordered[..2 * last], trips[..last])
-  prove ordered == ordered[..2 * last] + [ordered[2 * last], ordered[2 * last + 1]]
 }
 
 pub fn check(crossings: [Crossing], pairs: [Pair]) -> Paired {
@@ -51,7 +49,6 @@ pub fn check(crossings: [Crossing], pairs: [Pair]) -> Paired {
   ordered = in_order(crossings)
   var trips = List<Trip>(), gaps = List<Gap>(), at: Size = 0
   for pair in pairs {
-    invariant at <= ordered.size
     invariant if gaps.is_empty() { are_trips_of(ordered[..at], trips) }
 
     if pair.entry is some(date) {

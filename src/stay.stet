@@ -33,8 +33,6 @@ pub fn last_permitted_day(limits: [Limit], past: History, entry: Day) -> Day? {
   claim is_last_permitted_day(result, limits, past.trips, entry)
 
   for day in entry..last_day + 1 {
-    invariant is_permitted(limits, past.trips, entry, day - 1)
-
     if not permits_day(limits, past, entry, day) {
       return if day == entry { none } else { day - 1 }
     }
@@ -77,15 +75,12 @@ pub fn earliest_entry(limits: [Limit], past: History, planned: Trip) -> Day? {
     return none
   }
 
-  // The days in `entry..day` are permitted. They stay so when the entry moves later, so the search
-  // never goes back to one.
   var entry: Int = planned.entry, day: Int = planned.entry
   while entry + length - 1 <= last_day {
     invariant planned.entry <= entry <= day <= entry + length
+
+    // The days so far stay permitted when the entry moves later, so the search never goes back.
     invariant is_permitted(limits, past.trips, entry, day - 1)
-    invariant every earlier in planned.entry..entry {
-      not is_permitted(limits, past.trips, earlier, earlier + nights)
-    }
 
     if day == entry + length { return entry }
     if permits_day(limits, past, entry, day) {
@@ -104,6 +99,7 @@ proof fn later_entry_is_permitted(limits: [Limit], trips: [Trip], entry: Int, ex
   require is_permitted(limits, trips, entry, exit)
   claim is_permitted(limits, trips, entry + 1, exit)
 
+  // It holds for each limit on each day.
   prove every day in entry..exit + 1 {
     every one in limits { is_satisfied(one, trips, entry + 1, day) }
   } by {
