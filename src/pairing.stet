@@ -14,6 +14,9 @@ pub data WrongPairing {}
 // Crossings of one day keep the order that they were recorded in.
 pub fn in_order(crossings: [Crossing]) -> List<Crossing> {
   claim is_permutation(result, crossings)
+  claim every at in 1..result.size {
+    result[at - 1].date.day_number() <= result[at].date.day_number()
+  }
 
   crossings.sorted_by(crossing => crossing.date.day_number())
 }
