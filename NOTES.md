@@ -13,3 +13,14 @@
 4. A past trip with no exit record makes the answer undecided until staff resolve it.
 5. No entry or exit record is lost, changed or made up in pairing.
 6. A history is reported as misjudged exactly when the old counter's days or verdict differ from the new ones.
+
+## Other rules
+- An exit with no entry record also makes the answer undecided, and so does a visitor's being still in the country.
+- While a record is missing, the new counter gives no dates and no counts, and any verdict of the old one is a misjudgment.
+- Names that differ only in case, in the space around them or in how an accent was typed are one visitor's. Two people with one name need something to tell them apart, such as a passport number.
+- A repeated row isn't merged. It shows up as a record with no partner.
+- One row that can't be read stops the whole run. Other columns are ignored.
+- `--visitor` refuses a name that isn't in the records, so that a slip can't pass as a first-time visitor.
+- A limit that could limit nobody, such as `--yearly 366` or `--rolling 180/90`, is refused. A limit of 0 days bars entry.
+- Given several yearly limits, the old counter gets the lowest.
+- Dates lie in the years 1 to 9999.
