@@ -15,6 +15,10 @@ pub fn of_visitor(crossings: [Crossing], question: Question) -> Review {
     result.answer.verdict() == answer.right_verdict(result.paired, question)
   }
 
+  claim if succeeds {
+    answer.has_right_details(result.answer, result.paired, question)
+  }
+
   claim if succeeds and result.paired is :complete(past) {
     pairing.are_trips_of(pairing.in_order(crossings), past.trips)
   }

@@ -21,6 +21,19 @@ fn permits_day(limits: [Limit], past: History, entry: Day, day: Day) -> Bool {
   limits.all(one => one.permits(past, entry, day))
 }
 
+pub spec fn broken_limits(limits: [Limit], trips: [Trip], entry: Int, day: Int) -> [Limit] {
+  claim result.is_empty() == is_permitted_day(limits, trips, entry, day)
+
+  limits.filter(one => not is_satisfied(one, trips, entry, day))
+}
+
+pub fn broken_on(limits: [Limit], past: History, entry: Day, day: Day) -> List<Limit> {
+  require entry <= day
+  claim result == broken_limits(limits, past.trips, entry, day)
+
+  limits.filter(one => not one.permits(past, entry, day))
+}
+
 // A stay from `entry` is permitted exactly if it ends by `found`.
 pub spec fn is_last_permitted_day(found: Day?, limits: [Limit], trips: [Trip], entry: Int) -> Bool {
   (if found is some(last) { entry <= last }) and every exit in entry..last_day + 1 {
