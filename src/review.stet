@@ -2,6 +2,7 @@
 import time { Year }
 import ./answer { Answer, Question, Verdict }
 import ./calendar
+import ./history { days_present_in_year }
 import ./old_counter { Crossing, OldCounter }
 import ./pairing { Paired }
 
@@ -28,6 +29,11 @@ pub fn of_visitor(crossings: [Crossing], question: Question) -> Review {
     pairing.has_an_exit_for_each_entry(crossings)
   }
 
+  claim if succeeds {
+    last OldCounter.days_by_year returned old_days
+      and has_right_years(result.years, result.paired, old_days)
+  }
+
   pairs = OldCounter.pair(crossings)
   paired = pairing.check(crossings, pairs)
   yearly_limit =
@@ -41,20 +47,63 @@ pub fn of_visitor(crossings: [Crossing], question: Question) -> Review {
   }
 }
 
+// Each count is right, and the years are in order with none repeated. A year that isn't listed has
+// no days by either counter.
+pub spec fn has_right_years(years: [YearCount], paired: Paired, old_days: Map<Year, Int>) -> Bool {
+  (every count in years { is_right_count(count, paired, old_days) })
+    and (every at in 1..years.size { years[at - 1].year < years[at].year })
+    and every year: Year {
+      (any count in years { count.year == year }) or has_no_days(year, paired, old_days)
+    }
+}
+
+spec fn is_right_count(count: YearCount, paired: Paired, old_days: Map<Year, Int>) -> Bool {
+  count.old_days == (old_days.get(count.year) else 0) and match paired {
+    :complete(past) =>
+      count.new_days is some(days) and days == days_present_in_year(past.trips, count.year)
+    :incomplete(_) => count.new_days is none
+  }
+}
+
+spec fn has_no_days(year: Year, paired: Paired, old_days: Map<Year, Int>) -> Bool {
+  not old_days.has(year)
+    and if paired is :complete(past) { days_present_in_year(past.trips, year) == 0 }
+}
+
 // Lists each year in which either counter finds a day.
 fn count_years(paired: Paired, old_days: Map<Year, Int>) -> List<YearCount> {
+  claim has_right_years(result, paired, old_days)
+
   var years = Set.of(old_days.keys())
   if paired is :complete(past) {
-    for trip in past.trips {
-      for year in calendar.date(trip.entry).year..=calendar.date(trip.exit).year { years.add(year) }
+    years.add_all(past.years())
+    prove every year: Year {
+      years.has(year) or days_present_in_year(past.trips, year) == 0
+    } by {
+      if not years.has(year) { history.untouched_year_has_no_days(past.trips, year) }
     }
   }
 
-  years.keys().sorted().map(year => YearCount {
+  listed = years.keys().sorted()
+  counts = listed.map(year => YearCount {
     year,
     old_days: old_days.get(year) else 0,
     new_days: if paired is :complete(past) { past.days_in_year(year) } else { none },
   })
+
+  prove every at, year in listed { counts[at].year == year }
+  prove every year: Year {
+    if years.has(year) { listed.has(year) }
+  }
+
+  prove every year: Year {
+    if listed.has(year) {
+      any count in counts { count.year == year }
+    }
+  }
+
+  prove every year: Year { years.has(year) or has_no_days(year, paired, old_days) }
+  counts
 }
 
 pub fn YearCount.is_miscounted(self) -> Bool { @new_days is some(days) and days != @old_days }
