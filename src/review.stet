@@ -3,6 +3,7 @@ import time { Year }
 import ./answer { Answer, Question, Verdict }
 import ./calendar
 import ./history { days_present_in_year }
+import ./limit { Limit }
 import ./old_counter { Crossing, OldCounter }
 import ./pairing { Paired }
 
@@ -34,17 +35,46 @@ pub fn of_visitor(crossings: [Crossing], question: Question) -> Review {
       and has_right_years(result.years, result.paired, old_days)
   }
 
+  // The old counter is asked about this visitor, this stay and the lowest yearly limit.
+  claim before OldCounter.pair(given) { given == crossings }
+  claim before OldCounter.days_by_year(given) {
+    last OldCounter.pair returned pairs and given == pairs
+  }
+
+  claim before OldCounter.approves(given, entry, exit, yearly_limit) {
+    (last OldCounter.pair returned pairs and given == pairs)
+      and time.epoch_day(entry) == question.planned.entry
+      and time.epoch_day(exit) == question.planned.exit
+      and is_lowest_yearly(yearly_limit, question.limits)
+  }
+
+  claim if succeeds {
+    last OldCounter.approves returned approves and result.old_approves == approves
+  }
+
   pairs = OldCounter.pair(crossings)
   paired = pairing.check(crossings, pairs)
-  yearly_limit =
-    question.limits.filter_map(one => if one is :yearly(days) { Int(days) } else { none }).min()
   (entry, exit) = (calendar.date(question.planned.entry), calendar.date(question.planned.exit))
   Review {
     answer: answer.for_visitor(paired, question),
-    old_approves: OldCounter.approves(pairs, entry, exit, yearly_limit),
+    old_approves: OldCounter.approves(pairs, entry, exit, lowest_yearly(question.limits)),
     years: count_years(paired, OldCounter.days_by_year(pairs)),
     paired,
   }
+}
+
+spec fn is_lowest_yearly(found: Int?, limits: [Limit]) -> Bool {
+  lowest = found else return every one in limits { one is not :yearly(_) }
+  (any one in limits { one is :yearly(days) and days == lowest }) and every one in limits {
+    if one is :yearly(days) { lowest <= days }
+  }
+}
+
+// The old counter takes just one yearly limit.
+fn lowest_yearly(limits: [Limit]) -> Int? {
+  claim is_lowest_yearly(result, limits)
+
+  limits.filter_map(one => if one is :yearly(days) { Int(days) } else { none }).min()
 }
 
 // Each count is right, and the years are in order with none repeated. A year that isn't listed has

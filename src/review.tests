@@ -1,4 +1,3 @@
-import ./limit { Limit }
 import ./samples { enters, leaves, rolling, trip }
 
 // Asks about ten days in February.
@@ -35,6 +34,18 @@ test "the old counter approves stays that break the other limits" (is_rolling: B
   other: Limit = if is_rolling { rolling(40, 90) } else { :per_visit(9) }
   found = ask([enters("2026-12-01"), leaves("2026-12-31")], [:yearly(90), other])
   expect found.old_approves and found.answer.verdict() == :refused and found.is_misjudged()
+}
+
+test "the old counter gets the lowest yearly limit, wherever it's listed" {
+  var limits: List<Limit> = [:yearly(90), :per_visit(3), :yearly(10)]
+  expect ask([], limits).old_approves
+
+  limits.insert(each(0..4), :yearly(9))
+  expect not ask([], limits).old_approves
+}
+
+test "without a yearly limit, the old counter approves any stay" {
+  expect ask([], [:per_visit(0), rolling(0, 1)]).old_approves
 }
 
 test "either old verdict is wrong while a record is missing" {
