@@ -2,10 +2,11 @@
 import time { Year }
 import ./answer { Answer, Question, Verdict }
 import ./calendar
-import ./history { days_present_in_year }
+import ./history { Trip, days_present_in_year }
 import ./limit { Limit }
 import ./old_counter { Crossing, OldCounter }
 import ./pairing { Paired }
+import ./stay
 
 // The new count is none while records are missing.
 pub data YearCount { year: Year, old_days: Int, new_days: Int? }
@@ -52,6 +53,12 @@ pub fn of_visitor(crossings: [Crossing], question: Question) -> Review {
     last OldCounter.approves returned approves and result.old_approves == approves
   }
 
+  claim if succeeds {
+    last OldCounter.days_by_year returned old_days
+      and result.is_misjudged()
+        == counters_differ(result.paired, question, old_days, result.old_approves)
+  }
+
   pairs = OldCounter.pair(crossings)
   paired = pairing.check(crossings, pairs)
   (entry, exit) = (calendar.date(question.planned.entry), calendar.date(question.planned.exit))
@@ -60,6 +67,27 @@ pub fn of_visitor(crossings: [Crossing], question: Question) -> Review {
     old_approves: OldCounter.approves(pairs, entry, exit, lowest_yearly(question.limits)),
     years: count_years(paired, OldCounter.days_by_year(pairs)),
     paired,
+  }
+}
+
+// What it means to misjudge a history, in terms of the trips and not of the new counter's answers.
+spec fn counters_differ(
+  paired: Paired,
+  question: Question,
+  old_days: Map<Year, Int>,
+  old_approves: Bool,
+) -> Bool {
+  :complete(past) = paired else return true
+  if is_miscount(past.trips, old_days) { return true }
+
+  planned = question.planned
+  (every trip in past.trips { trip.exit <= planned.entry })
+    and old_approves != stay.is_permitted(question.limits, past.trips, planned.entry, planned.exit)
+}
+
+spec fn is_miscount(trips: [Trip], old_days: Map<Year, Int>) -> Bool {
+  any year: Year {
+    (old_days.get(year) else 0) != days_present_in_year(trips, year)
   }
 }
 
