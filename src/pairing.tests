@@ -30,6 +30,14 @@ test "a pairing that loses, changes, repeats or makes up a record is refused" {
   expect check(crossings, [first, open, Pair { entry: none, exit: none }]) fails WrongPairing {}
 }
 
+test "a pairing that splits a complete trip in two is refused" {
+  halves = [
+    Pair { entry: date("2026-01-01"), exit: none },
+    Pair { entry: none, exit: date("2026-01-09") },
+  ]
+  expect check([enters("2026-01-01"), leaves("2026-01-09")], halves) fails WrongPairing {}
+}
+
 // With so few days, records often share one.
 type DayOfMonth = Int where 1 <= it <= 3
 

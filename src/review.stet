@@ -22,9 +22,12 @@ pub fn of_visitor(crossings: [Crossing], question: Question) -> Review {
     answer.has_right_details(result.answer, result.paired, question)
   }
 
-  claim if succeeds and result.paired is :complete(past) {
-    pairing.are_trips_of(pairing.in_order(crossings), past.trips)
+  claim if succeeds {
+    pairing.is_pairing_of(pairing.in_order(crossings), result.paired)
   }
+
+  claim last OldCounter.pair returned pairs
+    and succeeds == pairing.is_faithful(pairs, pairing.in_order(crossings))
 
   // Nobody gets a verdict while they have more entries than exits, or fewer.
   claim if succeeds and result.answer is :decided(_) {
