@@ -12,9 +12,10 @@ import ./answer { Question }
 import ./calendar { DayCount }
 import ./history { Trip }
 import ./limit { Limit, Rolling, YearlyDays }
-import ./records { Visitor }
+import ./records
 import ./report
 import ./review
+import ./roster { Visitor }
 
 type StayLength = Int where 1 <= it <= calendar.total_days
 

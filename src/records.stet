@@ -3,8 +3,7 @@ import csv
 import time { Date }
 import unicode
 import ./old_counter { Crossing, Direction }
-
-pub data Visitor { name: Text, crossings: List<Crossing> = [] }
+import ./roster { Roster, Row, Visitor }
 
 pub table Problem | message: Str {
   missing_column  | "the header needs the columns visitor, date and direction"
@@ -18,12 +17,6 @@ pub data InvalidRow { line: Int, problem: Problem }
 // Python's dates, which the old module uses, have no year 0.
 pub fn is_real_date(date: Date) -> Bool { date.year >= 1 }
 
-// Names that differ only in case or in the space around them are one visitor's. Splitting a history
-// between them would give that visitor too many days.
-pub fn Visitor.is_named(self, name: Str) -> Bool {
-  unicode.name_key(@name) == unicode.name_key(name)
-}
-
 // Returns the visitors in the order in which they first appear.
 pub fn parse(text: Str) -> List<Visitor> {
   var reader = csv.named_reader(text, ',')
@@ -31,7 +24,7 @@ pub fn parse(text: Str) -> List<Visitor> {
   (name_at, date_at, direction_at) =
     (column(reader, "visitor"), column(reader, "date"), column(reader, "direction"))
 
-  var visitors = Map<Text, Visitor>()
+  var gathered = Roster()
   while reader.next() {
     name = unicode.trim(reader.row[name_at])
     if name.is_empty() { fail InvalidRow { line: reader.line, problem: :no_name } }
@@ -42,11 +35,10 @@ pub fn parse(text: Str) -> List<Visitor> {
       fail InvalidRow { line: reader.line, problem }
     }
 
-    edit visitor = visitors.get_or_insert(unicode.name_key(name), Visitor { name })
-    if crossing is some(recorded) { visitor.crossings.push(recorded) }
+    gathered.add(Row(name, crossing))
   }
 
-  visitors.values()
+  gathered.by_key.values()
 }
 
 fn column(reader: csv.Reader, name: Str) -> Size {

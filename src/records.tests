@@ -9,6 +9,41 @@ test "rows are grouped by visitor, and keep their order" {
   ]
 }
 
+// Each of these people's names is typed in several ways.
+const spellings: List<List<Text>> = [
+  ["Zoë", " ZOE\u{308}", "zoë "],
+  ["Zoe", "ZOE", "zoe"],
+  ["Ruiz, Ana", "RUIZ, ANA", "ruiz, ana"],
+]
+
+type OneOfThree = Int where 0 <= it <= 2
+
+// With so few dates, rows often tie or repeat.
+data Typed { person: OneOfThree, spelling: OneOfThree, crossing: (OneOfThree, Direction)? }
+
+test "every row reaches its visitor, once and in its order" (rows: List<Typed>) {
+  var text = "{header}", people = List<Int>(), expected = List<Visitor>()
+  for row in rows {
+    name = spellings[row.person][row.spelling]
+    if not people.has(row.person) {
+      people.push(row.person)
+      expected.push(Visitor { name: name.trim() })
+    }
+
+    if row.crossing is some((days, direction)) {
+      date = Date { year: 2026, month: 1, day: days + 1 }
+      text.add("\"{name}\",{date},{direction.name}\n")
+      at = people.find(row.person) else panic("they were just listed")
+      expected[at].crossings.push(Crossing { date, direction })
+    } else {
+      text.add("\"{name}\",,\n")
+    }
+  }
+
+  expect parse(text) == expected
+  expect parse(text.trim_suffix("\n").replace("\n", "\r\n\r\n")) == expected
+}
+
 test "case, spaces and the way an accent was typed don't split a history" {
   expect parse("{header}Zoë,2026-01-01,entry\n ZOE\u{308} , 2026-01-02 , Exit\n")
     == [Visitor { name: "Zoë", crossings: [enters("2026-01-01"), leaves("2026-01-02")] }]
