@@ -17,28 +17,100 @@ pub data InvalidRow { line: Int, problem: Problem }
 // Python's dates, which the old module uses, have no year 0.
 pub fn is_real_date(date: Date) -> Bool { date.year >= 1 }
 
+data Columns { name: Size, date: Size, direction: Size }
+
+// The cells of each line that isn't blank, beginning with the header.
+spec fn lines_of(text: [u8]) -> List<List<List<u8>>> {
+  csv.table_of(csv.without_bom(text, true), ',')
+}
+
+spec fn is_read_from(row: Row, cells: [List<u8>], columns: Columns) -> Bool {
+  columns.fit(cells.size)
+    and (any typed: Text {
+      typed.bytes == cells[columns.name] and row.name == unicode.trim(typed)
+    })
+    and is_written_as(row.crossing, cells[columns.date].trim(), cells[columns.direction].trim())
+}
+
+spec fn is_written_as(found: Crossing?, date: [u8], direction: [u8]) -> Bool {
+  crossing = found else return date.is_empty() and direction.is_empty()
+  date == time.date_text(crossing.date) and match crossing.direction {
+    :entry => direction.lower_ascii() == "entry"
+    :exit => direction.lower_ascii() == "exit"
+  }
+}
+
+spec fn Columns.fit(self, width: Int) -> Bool {
+  @name < width and @date < width and @direction < width
+}
+
+spec fn are_read_from(rows: [Row], lines: [List<List<u8>>], columns: Columns) -> Bool {
+  rows.size == lines.size and every at, row in rows { is_read_from(row, lines[at], columns) }
+}
+
 // Returns the visitors in the order in which they first appear.
 pub fn parse(text: Str) -> List<Visitor> {
+  // The rows that were gathered are all the lines below the header, each once and in order.
+  claim if succeeds {
+    last read_rows(_, columns) returned gathered
+      and result == gathered.by_key.values()
+      and lines_of(text).size > 0
+      and are_read_from(gathered.rows, lines_of(text)[1..], columns)
+  }
+
   var reader = csv.named_reader(text, ',')
+  proof csv.table_splits_at_first_record(reader.names, csv.without_bom(text, true), ',')
   reader.rename_columns(name => name.trim().lower_ascii())
-  (name_at, date_at, direction_at) =
-    (column(reader, "visitor"), column(reader, "date"), column(reader, "direction"))
+  columns = Columns {
+    name: column(reader, "visitor"),
+    date: column(reader, "date"),
+    direction: column(reader, "direction"),
+  }
+
+  read_rows(edit reader, columns).by_key.values()
+}
+
+fn read_rows(edit reader: csv.Reader, columns: Columns) -> Roster {
+  proved require columns.fit(reader.names.size),
+    not reader.is_exact(),
+    reader.separator_byte() == ','
+  spec lines = csv.table_of(old reader.remaining(), ',')
+  claim if succeeds { are_read_from(result.rows, lines, columns) }
 
   var gathered = Roster()
   while reader.next() {
-    name = unicode.trim(reader.row[name_at])
-    if name.is_empty() { fail InvalidRow { line: reader.line, problem: :no_name } }
-    crossing = parse_crossing(
-      reader.row[date_at].trim(),
-      reader.row[direction_at].trim(),
-    ) catch problem {
+    invariant not reader.is_exact()
+      and reader.separator_byte() == ','
+      and columns.fit(reader.names.size)
+    invariant gathered.rows.size <= lines.size
+    invariant csv.table_of(reader.remaining(), ',') == lines[gathered.rows.size..]
+    invariant are_read_from(gathered.rows, lines[..gathered.rows.size], columns)
+
+    row = parse_row(reader.row, columns) catch problem {
       fail InvalidRow { line: reader.line, problem }
     }
 
-    gathered.add(Row(name, crossing))
+    prove is_read_from(row, lines[gathered.rows.size], columns)
+    gathered.add(row)
   }
 
-  gathered.by_key.values()
+  gathered
+}
+
+fn parse_row(cells: [Text], columns: Columns) -> Row {
+  proved require columns.fit(cells.size)
+  claim if succeeds {
+    result.name == unicode.trim(cells[columns.name])
+      and is_written_as(
+        result.crossing,
+        cells[columns.date].bytes.trim(),
+        cells[columns.direction].bytes.trim(),
+      )
+  }
+
+  name = unicode.trim(cells[columns.name])
+  if name.is_empty() { fail Problem.no_name }
+  Row(name, parse_crossing(cells[columns.date].trim(), cells[columns.direction].trim()))
 }
 
 fn column(reader: csv.Reader, name: Str) -> Size {
@@ -48,6 +120,8 @@ fn column(reader: csv.Reader, name: Str) -> Size {
 
 // A row with only a name lists a first-time visitor, and has no crossing.
 fn parse_crossing(date_cell: Str, direction_cell: Str) -> Crossing? {
+  claim if succeeds { is_written_as(result, date_cell, direction_cell) }
+
   if date_cell.is_empty() and direction_cell.is_empty() { return none }
 
   date = Date.read(date_cell) else fail Problem.bad_date
