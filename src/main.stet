@@ -49,6 +49,26 @@ table Exit      | code: u8 {
 type Failure { exit: Exit, message: Text }
 
 fn Options.question(self) -> Question {
+  claim if succeeds {
+    result.planned.entry == time.epoch_day(@entry) and result.planned.length() == @days
+  }
+
+  // No limit is dropped, made up or taken for another kind.
+  claim if succeeds {
+    every one: Limit {
+      result.limits.has(one) == match one {
+        :per_visit(days) => @per_visit.has(days)
+        :yearly(days) => @yearly.has(days)
+        :rolling(rolling) => @rolling.has(rolling)
+      }
+    }
+  }
+
+  claim fails
+    == (@per_visit.size + @yearly.size + @rolling.size == 0
+      or @entry.year < 1
+      or time.epoch_day(@entry) + @days - 1 > calendar.last_day)
+
   limits = @per_visit.map(days => Limit.per_visit(days))
     + @yearly.map(days => Limit.yearly(days))
     + @rolling.map(rolling => Limit.rolling(rolling))
@@ -95,9 +115,34 @@ fn choose(take visitors: List<Visitor>, wanted: Text?) -> List<Visitor> {
   visitors
 }
 
+spec fn misjudged_so_far() -> Int {
+  review.of_visitor.calls.count(call => call.result is some(found) and found.is_misjudged())
+}
+
 fn review_all(visitors: [Visitor], question: Question, only_misjudged: Bool) -> Text {
+  // Each visitor is reviewed in turn, on their own records.
+  claim before review.of_visitor(crossings, asked) {
+    at = review.of_visitor.calls.size
+    at < visitors.size and crossings == visitors[at].crossings and asked == question
+  }
+
+  claim if succeeds { review.of_visitor.calls.size == visitors.size }
+
+  // The summary counts every misjudged history, and --misjudged hides none of them.
+  claim before report.summary(misjudged, total) {
+    misjudged == misjudged_so_far() and total == visitors.size
+  }
+
+  claim before report.visitor(_, found, _) { found.is_misjudged() or not only_misjudged }
+  claim if succeeds {
+    report.visitor.calls.size == if only_misjudged { misjudged_so_far() } else { visitors.size }
+  }
+
   var text = report.heading(question), misjudged = 0
-  for visitor in visitors {
+  for at, visitor in visitors {
+    invariant review.of_visitor.calls.size == at and misjudged == misjudged_so_far()
+    invariant report.visitor.calls.size == if only_misjudged { misjudged } else { at }
+
     found = review.of_visitor(visitor.crossings, question) catch _ {
       fail Failure {
         exit: :wrong_pairing,
