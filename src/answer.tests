@@ -1,4 +1,4 @@
-import time { Date }
+import ./model
 import ./samples { date, day, rolling, trip }
 
 fn ask(take trips: List<Trip>, take limits: List<Limit>, planned: Trip) -> Answer {
@@ -29,31 +29,6 @@ test "the planned stay may begin on the day of the last exit, but no sooner" {
   expect ask([past], [:yearly(90)], trip("2027-01-09", "2027-01-20")) == :later_trip(past.exit)
 }
 
-// A slow model, written from the spec's words. It lists the dates present, and counts them afresh
-// for each day of the stay.
-fn model_permits(trips: [Trip], limits: [Limit], entry: Int, length: Int) -> Bool {
-  var present = Set<Int>()
-  for past in trips {
-    for number in past.entry..=past.exit { present.add(number) }
-  }
-
-  for today in entry..entry + length {
-    present.add(today)
-    year = Date.from_day_number(today).year
-    for one in limits {
-      is_over = match one {
-        :per_visit(days) => today - entry >= days
-        :yearly(days) => present.count(other => Date.from_day_number(other).year == year) > days
-        :rolling(rule) => present.count(other => today - other < rule.window) > rule.days
-      }
-
-      if is_over { return false }
-    }
-  }
-
-  true
-}
-
 type Few = Int where 0 <= it <= 9
 
 // The trips begin just before a new year, and the planned stay follows the last of them.
@@ -80,14 +55,14 @@ test "the answer matches a slow model" (
   :decided(decision) = answer else panic("the records are complete")
 
   var permitted = 0
-  while model_permits(trips, limits, entry, permitted + 1) { permitted += 1 }
+  while model.permits(trips, limits, entry, permitted + 1) { permitted += 1 }
   expect decision.last_permitted_day == if permitted == 0 { none } else { entry + permitted - 1 }
   expect decision.is_approved == (nights < permitted)
 
   // Once a new year has come with no past days on either side of it, waiting gains nothing.
   var earliest: Int? = none
   for later in entry..=day("2030-01-01") {
-    if model_permits(trips, limits, later, nights + 1) {
+    if model.permits(trips, limits, later, nights + 1) {
       earliest = later
       break
     }

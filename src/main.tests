@@ -1,6 +1,8 @@
 // These run the real main, and the real Python module, on a simulated machine.
 import server/scenarios { CommandResult, run_command }
-import ./old_counter { OldCounter }
+import ./model
+import ./old_counter { Crossing, OldCounter }
+import ./samples { day, rolling }
 
 const two_visitors = """
   visitor,date,direction
@@ -100,5 +102,86 @@ test "--visitor reviews one visitor, who has to be in the records" with scenario
     expect text.ends_with("misjudges 0 of 1 history.\n")
     expect run_command("in {plan} --yearly 9 --visitor Anna")
       == refusal(2, "the records have no visitor named Anna")
+  })
+}
+
+type Few = Int where 0 <= it <= 9
+type SomeTrips = List<(Few, Few)> where it.size <= 3
+type UpToTwo = List<Few> where it.size <= 2
+
+// Each trip is the days spent away before it, and its nights. One record may have been lost.
+data Traveler { trips: SomeTrips, lost_record: Few? }
+
+// The trips begin just before a new year, which is followed by a leap day.
+fn Traveler.crossings(self) -> List<Crossing> {
+  var crossings = List<Crossing>(), today: Int = day("2027-12-20")
+  for (away, nights) in @trips {
+    crossings.push(Crossing { date: Date.from_day_number(today + away), direction: :entry })
+    today += away + nights
+    crossings.push(Crossing { date: Date.from_day_number(today), direction: :exit })
+  }
+
+  if @lost_record is some(at) and at < crossings.size { crossings.remove(at) }
+  crossings
+}
+
+const names: List<Text> = ["Ana", "Bo", "Chidi"]
+
+// Lists the names, and then everyone's crossings, latest day first.
+fn records_of(travelers: [Traveler]) -> Text {
+  var rows = List<(Text, Crossing)>()
+  for at, traveler in travelers {
+    for crossing in traveler.crossings() { rows.push((names[at].upper_ascii(), crossing)) }
+  }
+
+  rows.sort_by(row => -row.1.date.day_number())
+  "visitor,date,direction\n"
+    + names.map(name => "{name},,\n").join("")
+    + rows.map(((name, crossing)) => "{name},{crossing.date},{crossing.direction.name}\n").join("")
+}
+
+fn option_for(one: Limit) -> Text {
+  match one {
+    :per_visit(days) => "--per-visit {days}"
+    :yearly(days) => "--yearly {days}"
+    :rolling(rule) => "--rolling {rule}"
+  }
+}
+
+test "the whole report matches a slow model" (
+  travelers: [Traveler; 3],
+  wait: Few,
+  nights: Few,
+  per_visit: UpToTwo,
+  yearly: UpToTwo,
+  windows: UpToTwo,
+  only_misjudged: Bool,
+) with scenarios {
+  var limits = per_visit.map(days => Limit.per_visit(days + 2))
+    + yearly.map(days => Limit.yearly(2 * days + 1))
+    + windows.map(days => rolling(days + 3, 2 * days + 8))
+  if limits.is_empty() { limits.push(:yearly(12)) }
+
+  // This is Ana's next trip, but the others' records may run past it.
+  entry = (travelers[0].crossings().last()?.date.day_number() else day("2027-12-25")) + wait
+  planned = Trip { entry, exit: entry + nights }
+  (first, last) = (Date.from_day_number(entry), Date.from_day_number(entry + nights))
+
+  var expected = "Planned stay: {(nights + 1).with_noun("day")}, {first} to {last}\n"
+  expected.add("Limits: {limits.map(one => model.describe(one)).join("; ")}\n")
+  var misjudged = 0
+  for at, traveler in travelers {
+    section = model.section(names[at], traveler.crossings(), limits, planned)
+    if section.is_misjudged { misjudged += 1 }
+    if section.is_misjudged or not only_misjudged { expected.add("\n{section.text}") }
+  }
+
+  expected.add("\nThe old counter misjudges {misjudged} of 3 histories.\n")
+
+  var options = limits.map(one => option_for(one))
+  if only_misjudged { options.push("--misjudged") }
+  command = "- --entry {first} --days {nights + 1} {options.join(" ")}"
+  with_tool(() => {
+    expect run_command(command, input: records_of(travelers)) == CommandResult { stdout: expected }
   })
 }

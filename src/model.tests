@@ -1,0 +1,154 @@
+// A slow model of the whole report, written from the spec's words. It calls none of the program's
+// code, and neither does its model of the old counter.
+import time { Date }
+import ./history { Trip }
+import ./limit { Limit }
+import ./old_counter { Crossing }
+
+// Lists the dates present, and counts them afresh for each day of the stay.
+pub fn permits(trips: [Trip], limits: [Limit], entry: Int, length: Int) -> Bool {
+  var present = Set<Int>()
+  for past in trips {
+    for number in past.entry..=past.exit { present.add(number) }
+  }
+
+  for today in entry..entry + length {
+    present.add(today)
+    year = Date.from_day_number(today).year
+    for one in limits {
+      is_over = match one {
+        :per_visit(days) => today - entry >= days
+        :yearly(days) => present.count(other => Date.from_day_number(other).year == year) > days
+        :rolling(rule) => present.count(other => today - other < rule.window) > rule.days
+      }
+
+      if is_over { return false }
+    }
+  }
+
+  true
+}
+
+// Has each day once for each trip that it's in, as the old counter does.
+fn days_of(trips: [Trip]) -> List<Int> {
+  var days = List<Int>()
+  for trip in trips {
+    for number in trip.entry..=trip.exit { days.push(number) }
+  }
+
+  days
+}
+
+fn date(number: Int) -> Date { Date.from_day_number(number) }
+
+fn in_year(days: [Int], year: Int) -> Int { days.count(number => date(number).year == year) }
+
+fn old_approves(trips: [Trip], limits: [Limit], planned: Trip) -> Bool {
+  days = days_of(trips) + days_of([planned])
+  days_of([planned]).all(today => limits.all(one => match one {
+    :yearly(allowed) => in_year(days, date(today).year) <= allowed
+    else => true
+  }))
+}
+
+pub fn describe(one: Limit) -> Text {
+  match one {
+    :per_visit(days) => "{days.with_noun("day")} per visit"
+    :yearly(days) => "{days.with_noun("day")} per calendar year"
+    :rolling(rule) => "{rule.days.with_noun("day")} in any {rule.window}"
+  }
+}
+
+// For limits of a few days, waiting past the second new year gains nothing.
+fn earliest_entry(trips: [Trip], limits: [Limit], planned: Trip) -> Text {
+  last = Date { year: date(planned.entry).year + 2, month: 1, day: 1 }.day_number()
+  for later in planned.entry..=last {
+    if permits(trips, limits, later, planned.exit - planned.entry + 1) { return "{date(later)}" }
+  }
+
+  "none for a stay this long"
+}
+
+fn decision(trips: [Trip], limits: [Limit], planned: Trip) -> List<(Text, Text)> {
+  entry = planned.entry
+  var length = 0
+  while permits(trips, limits, entry, length + 1) { length += 1 }
+  last = if length == 0 { "none" } else { "{date(entry + length - 1)} ({length.with_noun("day")})" }
+  broken = limits.filter(one => not permits(trips, [one], entry, length + 1))
+
+  present = Set.of(days_of(trips) + [entry]).keys()
+  counts = limits.map(one => {
+    count = match one {
+      :per_visit(_) => 1
+      :yearly(_) => in_year(present, date(entry).year)
+      :rolling(rule) => present.count(other => entry - other < rule.window)
+    }
+
+    "{count} of {describe(one)}"
+  })
+
+  [
+    ("Last permitted day", last),
+    ("Limited by", broken.map(one => describe(one)).join("; ")),
+    ("Earliest entry", earliest_entry(trips, limits, planned)),
+    ("Count on entry day", counts.join("; ")),
+  ]
+}
+
+// Returns the complete trips, and a sentence for each record that has no partner.
+fn pair_up(crossings: [Crossing]) -> (List<Trip>, List<Text>) {
+  var trips = List<Trip>(), gaps = List<Text>(), at = 0
+  while crossings.get(at) is some(record) {
+    at += 1
+    if record.direction is :exit {
+      gaps.push("the exit on {record.date} has no entry record")
+    } else if crossings.get(at) is some(next) and next.direction is :exit {
+      trips.push(Trip { entry: record.date.day_number(), exit: next.date.day_number() })
+      at += 1
+    } else {
+      gaps.push("the entry on {record.date} has no exit record")
+    }
+  }
+
+  (trips, gaps)
+}
+
+pub data Section { text: Text, is_misjudged: Bool }
+
+// One visitor's part of the report. The crossings are in the order in which they happened.
+pub fn section(name: Str, crossings: [Crossing], limits: [Limit], planned: Trip) -> Section {
+  (trips, gaps) = pair_up(crossings)
+  was_approved = old_approves(trips, limits, planned)
+  var rows = List<(Text, Text)>(), faults = List<Text>(), verdict: Str = "undecided"
+  if not gaps.is_empty() {
+    for gap in gaps { rows.push(("To resolve", gap)) }
+    faults.push("gives a verdict though a record is missing")
+  } else if trips.last() is some(last) and last.exit > planned.entry {
+    rows.push(("To resolve", "the records run to {date(last.exit)}, after the planned entry"))
+  } else {
+    is_approved = permits(trips, limits, planned.entry, planned.exit - planned.entry + 1)
+    verdict = if is_approved { "approved" } else { "refused" }
+    rows = decision(trips, limits, planned)
+    if is_approved and not was_approved { faults.push("refuses a stay that the limits allow") }
+    if was_approved and not is_approved { faults.push("approves a stay that breaks a limit") }
+  }
+
+  days = days_of(trips)
+  var miscounted = List<Text>()
+  for year in Set.of(days.map(number => date(number).year)) {
+    (old_days, new_days) = (in_year(days, year), in_year(Set.of(days).keys(), year))
+    shown = if gaps.is_empty() { "{new_days}" } else { "undecided" }
+    rows.push(("Days in {year}", "old {old_days}, new {shown}"))
+    if gaps.is_empty() and old_days != new_days { miscounted.push("{year}") }
+  }
+
+  if not miscounted.is_empty() { faults.push("miscounts {miscounted.join(", ")}") }
+  rows.push(("Old counter", if was_approved { "approved" } else { "refused" }))
+  if not faults.is_empty() {
+    rows.push(("MISJUDGED", "the old counter {faults.join(", and ")}"))
+  }
+
+  width = rows.map(row => row.0.size).max() else panic("there's always a row")
+  lines = rows.map(((label, value)) => "  {label.pad_end(width)}  {value}\n")
+  Section { text: "{name}: {verdict}\n{lines.join("")}", is_misjudged: not faults.is_empty() }
+}
