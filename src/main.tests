@@ -74,6 +74,8 @@ test "records that can't be read give no answers" with scenarios {
     expect run_command("x {plan} --yearly 9") == refusal(1, "\"x\": no such file or folder")
     expect run_command("- {plan} --yearly 9", input: "{two_visitors}\nBo,2026-01-01,out")
       == refusal(1, "line 5: the direction must be entry or exit")
+    expect run_command("- {plan} --yearly 9", input: "{two_visitors}\nBo,\"2026-01-01,entry")
+      == refusal(1, "a quote isn't closed, on line 5")
     scenarios.write_file("latin1", [0xe9])
     expect run_command("latin1 {plan} --yearly 9") == refusal(1, "the records aren't UTF-8")
   })
@@ -102,6 +104,21 @@ test "--visitor reviews one visitor, who has to be in the records" with scenario
     expect text.ends_with("misjudges 0 of 1 history.\n")
     expect run_command("in {plan} --yearly 9 --visitor Anna")
       == refusal(2, "the records have no visitor named Anna")
+  })
+}
+
+test "--visitor matches a whole name, as the records do, and keeps all of its rows" with scenarios {
+  rows = """
+    visitor,date,direction
+    Zoëy,,
+    Zoë,2026-01-01,entry
+    Zoe,,
+    zoë,2026-01-03,exit
+    """
+  with_tool(() => {
+    text = run_command("- {plan} --yearly 9 --visitor ZOE\u{308}", input: rows).stdout
+    expect text.contains("\nZoë: refused\n") and text.contains("old 3, new 3")
+    expect text.ends_with("of 1 history.\n")
   })
 }
 

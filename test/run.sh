@@ -12,6 +12,13 @@ code=0
 test "$code" = 1
 grep -q 'no such file' err
 
+# A report that can't be written mustn't pass for a whole one.
+code=0
+"$PROGRAM" "$examples/histories.csv" --entry 2027-03-01 --days 30 --yearly 60 \
+  > /dev/full 2> err || code=$?
+test "$code" = 3
+grep -q 'the output is incomplete' err
+
 # 10,000 visitors, of whom every tenth leaves and returns on one day.
 awk 'BEGIN {
   print "visitor,date,direction"
