@@ -117,9 +117,6 @@ fn decide(past: History, question: Question) -> Decision {
   // The days before it are permitted, so that day itself is at fault.
   prove if last != last_day {
     not stay.is_permitted_day(limits, past.trips, entry, first_refused)
-  } by {
-    prove is_permitted(limits, past.trips, entry, first_refused - 1)
-    prove not is_permitted(limits, past.trips, entry, first_refused)
   }
 
   Decision {

@@ -30,8 +30,6 @@ pub fn start_of_year(day: Day) -> Day {
 pub proof fn same_year(day: Day, later: Day) {
   require new_year(day) <= later < new_year(day) + 365
   claim new_year(later) == new_year(day)
-
-  time.date_round_trip_from_day(later)
 }
 
 pub proof fn years_are_in_order(day: Day, later: Day) {

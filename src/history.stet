@@ -27,11 +27,6 @@ pub proof fn days_add_up(trips: [Trip], from: Int, middle: Int, until: Int) {
     == days_present(trips, from, middle) + days_present(trips, middle, until)
 }
 
-pub proof fn no_days_outside_trips(trips: [Trip], from: Int, until: Int) {
-  require every trip in trips { trip.exit < from or until <= trip.entry }
-  claim days_present(trips, from, until) == 0
-}
-
 // The trips lie in `first..until`. Running totals over that span make each count a subtraction.
 pub type History { pub readonly trips: List<Trip>, first: Day, totals: List<DayCount> }
   claim @totals.size >= 1
@@ -124,16 +119,4 @@ pub spec fn touches(trip: Trip, year: Int) -> Bool {
 pub proof fn untouched_year_has_no_days(trips: [Trip], year: time.Year) {
   require every trip in trips { not touches(trip, year) }
   claim days_present_in_year(trips, year) == 0
-
-  (first, last) = (Date { year, month: 1, day: 1 }, Date { year, month: 12, day: 31 })
-  prove every trip in trips {
-    trip.exit < time.epoch_day(first) or time.epoch_day(last) < trip.entry
-  } by {
-    time.date_round_trip_from_day(trip.entry)
-    time.date_round_trip_from_day(trip.exit)
-    time.epoch_day_is_monotonic(time.date_of_epoch_day(trip.exit), first)
-    time.epoch_day_is_monotonic(last, time.date_of_epoch_day(trip.entry))
-  }
-
-  no_days_outside_trips(trips, time.epoch_day(first), time.epoch_day(last) + 1)
 }

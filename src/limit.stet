@@ -108,6 +108,8 @@ pub proof fn ruled_out_stay_breaks_limit(limit: Limit, trips: [Trip], entry: Day
     :yearly(days) => {
       // Count from the entry, or from the new year if one comes before the days run out.
       start = max(entry, calendar.new_year(entry + days))
+
+      // From a new year, the days all lie in that year.
       if start > entry { calendar.same_year(entry + days, start + days) }
 
       // That's the first day too many.

@@ -34,7 +34,6 @@ pub proof fn no_year_is_overfilled(
   claim days_with_stay(trips, taken.entry, taken.exit, from, to + 1) <= days
 
   last = min(taken.exit, to)
-  prove is_satisfied(:yearly(days), trips, taken.entry, last)
 
   // That day is in the period's year, so its count takes in the whole period.
   calendar.years_are_in_order(from, last)

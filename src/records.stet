@@ -79,10 +79,6 @@ fn read_rows(edit reader: csv.Reader, columns: Columns) -> Roster {
 
   var gathered = Roster()
   while reader.next() {
-    invariant not reader.is_exact()
-      and reader.separator_byte() == ','
-      and columns.fit(reader.names.size)
-    invariant gathered.rows.size <= lines.size
     invariant csv.table_of(reader.remaining(), ',') == lines[gathered.rows.size..]
     invariant are_read_from(gathered.rows, lines[..gathered.rows.size], columns)
 
@@ -90,7 +86,6 @@ fn read_rows(edit reader: csv.Reader, columns: Columns) -> Roster {
       fail InvalidRow { line: reader.line, problem }
     }
 
-    prove is_read_from(row, lines[gathered.rows.size], columns)
     gathered.add(row)
   }
 

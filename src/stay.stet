@@ -116,6 +116,7 @@ proof fn later_entry_is_permitted(limits: [Limit], trips: [Trip], entry: Int, ex
   prove every day in entry..exit + 1 {
     every one in limits { is_satisfied(one, trips, entry + 1, day) }
   } by {
+    // A later entry leaves fewer days to count.
     limit.later_entry_is_satisfied(one, trips, entry, day)
   }
 }
