@@ -29,6 +29,7 @@ spec fn is_read_from(row: Row, cells: [List<u8>], columns: Columns) -> Bool {
     and (any typed: Text {
       typed.bytes == cells[columns.name] and row.name == unicode.trim(typed)
     })
+    and row.key == unicode.name_key(row.name)
     and is_written_as(row.crossing, cells[columns.date].trim(), cells[columns.direction].trim())
 }
 

@@ -26,6 +26,7 @@ pub fn of_visitor(crossings: [Crossing], question: Question) -> Review {
     pairing.is_pairing_of(pairing.in_order(crossings), result.paired)
   }
 
+  // It fails only if the old module's pairs are wrong, and then it always does.
   claim last OldCounter.pair returned pairs
     and succeeds == pairing.is_faithful(pairs, pairing.in_order(crossings))
 
@@ -56,6 +57,7 @@ pub fn of_visitor(crossings: [Crossing], question: Question) -> Review {
     last OldCounter.approves returned approves and result.old_approves == approves
   }
 
+  // The history is marked as misjudged exactly when the counters differ.
   claim if succeeds {
     last OldCounter.days_by_year returned old_days
       and result.is_misjudged()
