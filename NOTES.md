@@ -5,14 +5,15 @@
 - **Should a past overstay bar the next trip?** Here it doesn't. Its days count like any others.
 - **What if a record is dated after the planned entry?** The spec asks about the next trip, so here that visitor's answer is undecided. The old counter's verdict isn't held against it then, though its counted days are.
 - **Which allowance did the old counter enforce?** The spec gives none, so it gets the user's yearly limit. Without one, it approves every stay.
+- **Should space inside a name be ignored too?** Here it isn't. "Ana Ruiz" typed with two spaces, a no-break space or an invisible character is another visitor, so a trip under that spelling isn't counted against her, and she could be given too many days. Only an identifier such as a passport number would also rule out misspellings.
 
 ## Rules that must always hold
 1. A day counts once, even when someone leaves and returns on it.
 2. An approved stay satisfies every limit on each of its days.
 3. Nobody is given less than the limits allow: the day after the last permitted day would break a limit, and so would any entry before the earliest one.
 4. A past trip with no exit record makes the answer undecided until staff resolve it.
-5. No entry or exit record is lost, changed or made up in pairing.
-6. A history is reported as misjudged exactly when the old counter's days or verdict differ from the new ones.
+5. No entry or exit record is lost, changed or made up, in reading the file or in pairing.
+6. A history is reported as misjudged exactly when the old counter's days or verdict differ from the new ones. Only the days are compared if complete records run past the planned entry.
 
 ## Other rules
 - An exit with no entry record also makes the answer undecided, and so does a visitor's being still in the country.
