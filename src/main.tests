@@ -122,6 +122,20 @@ test "--visitor matches a whole name, as the records do, and keeps all of its ro
   })
 }
 
+test "a trip with no exit isn't hidden by how its visitor's name was typed" with scenarios {
+  typed = each("Ana  O'Neil", "Ana\u{a0}O'Neil", "Ana O'Neil\u{200b}", "Ana O’Neil")
+  rows = """
+    visitor,date,direction
+    Ana O'Neil,2026-01-01,entry
+    Ana O'Neil,2026-01-03,exit
+    {typed},2026-06-01,entry
+    """
+  with_tool(() => {
+    text = run_command("- {plan} --yearly 90", input: rows).stdout
+    expect text.contains("\nAna O'Neil: undecided\n") and text.ends_with("of 1 history.\n")
+  })
+}
+
 type Few = Int where 0 <= it <= 9
 type SomeTrips = List<(Few, Few)> where it.size <= 3
 type UpToTwo = List<Few> where it.size <= 2
