@@ -49,6 +49,59 @@ test "case, spaces and the way an accent was typed don't split a history" {
     == [Visitor { name: "Zoë", crossings: [enters("2026-01-01"), leaves("2026-01-02")] }]
 }
 
+fn records_under(names: [Text]) -> Text {
+  "{header}" + names.map(name => "\"{name}\",2026-01-01,entry\n").join("")
+}
+
+// The records and --visitor have to agree on it.
+fn are_one_visitor(name: Str, other: Str) -> Bool {
+  visitors = parse(records_under([name, other]))
+  expect visitors[0].is_named(other) == (visitors.size == 1)
+  visitors.size == 1
+}
+
+fn characters_where(is_wanted: fn(Char) -> Bool) -> List<Char> {
+  var found = List<Char>()
+  for code in 0..=0x10ffff {
+    if Char.of(u32(code)) is some(char) and is_wanted(char) { found.push(char) }
+  }
+
+  found
+}
+
+test "no kind or amount of space splits a history" {
+  for space in characters_where(char => char.is_space()) {
+    for gap in ["{space}", "{space}{space}", " {space}", "{space}\u{200b} "] {
+      expect are_one_visitor("Ana de Ruiz", "{gap}Ana{gap}de{gap}Ruiz{gap}")
+    }
+  }
+}
+
+test "no invisible character splits a history, or passes for a name" {
+  name = "Zoe\u{308} Li".char_list()
+  for unseen in characters_where(char => unicode.is_default_ignorable(char)) {
+    typed = "{unseen}" + name.map(char => "{char}{unseen}").join("")
+    expect are_one_visitor("Zoë Li", typed)
+    expect parse(records_under(["{unseen} {unseen}"])) fails InvalidRow {
+      line: 2,
+      problem: :no_name,
+    }
+  }
+}
+
+test "the shape of an apostrophe or a hyphen doesn't split a history" {
+  apostrophe = each("'", "\u{2018}", "\u{2019}", "\u{2bc}")
+  hyphen = each("-", "\u{2010}", "\u{2011}", "\u{2013}")
+  expect are_one_visitor("Ana O'Neil-Li", "Ana O{apostrophe}Neil{hyphen}Li")
+}
+
+test "names that read differently are different visitors" {
+  names: List<Text> = [
+    "Ana Li", "An Ali", "AnaLi", "Ana-Li", "Ana'Li", "Aña Li", "Li Ana", "Ana Li 2", "安娜", "安妮",
+  ]
+  expect parse(records_under(names)).map(visitor => visitor.name) == names
+}
+
 test "a spreadsheet's export is read by its column names" {
   expect parse("\u{feff}Date,Port,Direction,Visitor\r\n2026-01-01,Air,entry,\"Ruiz, Ana\"\r\n")
     == [Visitor { name: "Ruiz, Ana", crossings: [enters("2026-01-01")] }]
