@@ -5,7 +5,7 @@
 - **Should a past overstay bar the next trip?** Here it doesn't. Its days count like any others.
 - **What if a record is dated after the planned entry?** The spec asks about the next trip, so here that visitor's answer is undecided. The old counter's verdict isn't held against it then, though its counted days are.
 - **Which allowance did the old counter enforce?** The spec gives none, so it gets the user's yearly limit. Without one, it approves every stay.
-- **Should space inside a name be ignored too?** Here it isn't. "Ana Ruiz" typed with two spaces, a no-break space or an invisible character is another visitor, so a trip under that spelling isn't counted against her, and she could be given too many days. Only an identifier such as a passport number would also rule out misspellings.
+- **Should visitors be identified by passport number?** Here they go by name. A misspelling, a dropped accent ("EMILE" for "Émile"), a letter from another alphabet or another order of names makes a second visitor, so the first could be given too many days with no warning. Two people with one name are counted as one, unless something in the `visitor` column tells them apart.
 
 ## Rules that must always hold
 1. A day counts once, even when someone leaves and returns on it.
@@ -18,7 +18,7 @@
 ## Other rules
 - An exit with no entry record also makes the answer undecided, and so does a visitor's being still in the country.
 - While a record is missing, the new counter gives no dates and no counts, and any verdict of the old one is a misjudgment.
-- Names that differ only in case, in the space around them or in how an accent was typed are one visitor's. Two people with one name need something to tell them apart, such as a passport number.
+- Names are one visitor's if they differ only in case, in how an accent was typed, in the kind or amount of space around their words, in invisible characters, or in the shape of an apostrophe or a hyphen.
 - A repeated row isn't merged. It shows up as a record with no partner.
 - One row that can't be read stops the whole run. Other columns are ignored.
 - `--visitor` refuses a name that isn't in the records, so that a slip can't pass as a first-time visitor.

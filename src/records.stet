@@ -2,6 +2,7 @@
 import csv
 import time { Date }
 import unicode
+import ./names
 import ./old_counter { Crossing, Direction }
 import ./roster { Roster, Row, Visitor }
 
@@ -29,7 +30,7 @@ spec fn is_read_from(row: Row, cells: [List<u8>], columns: Columns) -> Bool {
     and (any typed: Text {
       typed.bytes == cells[columns.name] and row.name == unicode.trim(typed)
     })
-    and row.key == unicode.name_key(row.name)
+    and row.key == names.key(row.name)
     and is_written_as(row.crossing, cells[columns.date].trim(), cells[columns.direction].trim())
 }
 
@@ -104,9 +105,10 @@ fn parse_row(cells: [Text], columns: Columns) -> Row {
       )
   }
 
-  name = unicode.trim(cells[columns.name])
-  if name.is_empty() { fail Problem.no_name }
-  Row(name, parse_crossing(cells[columns.date].trim(), cells[columns.direction].trim()))
+  crossing = parse_crossing(cells[columns.date].trim(), cells[columns.direction].trim())
+  row = Row(unicode.trim(cells[columns.name]), crossing)
+  if row.key.is_empty() { fail Problem.no_name }
+  row
 }
 
 fn column(reader: csv.Reader, name: Str) -> Size {

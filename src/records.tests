@@ -49,8 +49,8 @@ test "case, spaces and the way an accent was typed don't split a history" {
     == [Visitor { name: "Zoë", crossings: [enters("2026-01-01"), leaves("2026-01-02")] }]
 }
 
-fn records_under(names: [Text]) -> Text {
-  "{header}" + names.map(name => "\"{name}\",2026-01-01,entry\n").join("")
+fn records_under(typed: [Text]) -> Text {
+  "{header}" + typed.map(name => "\"{name}\",2026-01-01,entry\n").join("")
 }
 
 // The records and --visitor have to agree on it.
@@ -96,10 +96,10 @@ test "the shape of an apostrophe or a hyphen doesn't split a history" {
 }
 
 test "names that read differently are different visitors" {
-  names: List<Text> = [
+  distinct_names: List<Text> = [
     "Ana Li", "An Ali", "AnaLi", "Ana-Li", "Ana'Li", "Aña Li", "Li Ana", "Ana Li 2", "安娜", "安妮",
   ]
-  expect parse(records_under(names)).map(visitor => visitor.name) == names
+  expect parse(records_under(distinct_names)).map(visitor => visitor.name) == distinct_names
 }
 
 test "a spreadsheet's export is read by its column names" {

@@ -1,22 +1,18 @@
 // Gathers the rows of the records by visitor. A row that went astray would give too many days.
-import unicode
+import ./names
 import ./old_counter { Crossing }
 
 pub data Visitor { name: Text, crossings: List<Crossing> = [] }
 
-// Names that differ only in case or in the space around them are one visitor's. Splitting a history
-// between them would give that visitor too many days.
-pub fn Visitor.is_named(self, name: Str) -> Bool {
-  unicode.name_key(@name) == unicode.name_key(name)
-}
+pub fn Visitor.is_named(self, name: Str) -> Bool { names.key(@name) == names.key(name) }
 
 // Rows with the same key are one visitor's. A first-time visitor's row has no crossing.
 pub type Row { pub readonly name: Text, pub readonly key: Text, pub readonly crossing: Crossing? }
 
 pub fn Row.new(name: Str, crossing: Crossing?) -> Row {
-  claim result.name == name and result.key == unicode.name_key(name) and result.crossing == crossing
+  claim result.name == name and result.key == names.key(name) and result.crossing == crossing
 
-  Row { name, key: unicode.name_key(name), crossing }
+  Row { name, key: names.key(name), crossing }
 }
 
 spec fn crossings_of(rows: [Row], key: Str) -> [Crossing] {
