@@ -95,6 +95,11 @@ test "the shape of an apostrophe or a hyphen doesn't split a history" {
   expect are_one_visitor("Ana O'Neil-Li", "Ana O{apostrophe}Neil{hyphen}Li")
 }
 
+test "a Turkish name is one visitor's in capitals too" {
+  expect are_one_visitor("Işık Yılmaz", "IŞIK YILMAZ")
+  expect are_one_visitor("Ali Çelik", "ALİ ÇELİK")
+}
+
 test "names that read differently are different visitors" {
   distinct_names: List<Text> = [
     "Ana Li", "An Ali", "AnaLi", "Ana-Li", "Ana'Li", "Aña Li", "Li Ana", "Ana Li 2", "安娜", "安妮",
