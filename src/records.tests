@@ -100,6 +100,27 @@ test "a Turkish name is one visitor's in capitals too" {
   expect are_one_visitor("Ali Çelik", "ALİ ÇELİK")
 }
 
+test "no letter's case splits a history" {
+  var split = List<Text>()
+  for letter in characters_where(char => unicode.is_upper(char) or unicode.is_lower(char)) {
+    name = "A{letter}a"
+    recased: List<Text> = [
+      unicode.upper(name),
+      unicode.lower(name),
+      "A{unicode.upper_char(letter)}A",
+      "a{unicode.lower_char(letter)}a",
+      "A{unicode.title_char(letter)}a",
+    ]
+    for other in recased {
+      if not (are_one_visitor(name, other) and are_one_visitor(name, unicode.nfd(other))) {
+        split.push_unique("{letter}")
+      }
+    }
+  }
+
+  expect split == []
+}
+
 test "names that read differently are different visitors" {
   distinct_names: List<Text> = [
     "Ana Li", "An Ali", "AnaLi", "Ana-Li", "Ana'Li", "Aña Li", "Li Ana", "Ana Li 2", "安娜", "安妮",
