@@ -18,7 +18,7 @@
 ## Other rules
 - An exit with no entry record also makes the answer undecided, and so does a visitor's being still in the country.
 - While a record is missing, the new counter gives no dates and no counts, and any verdict of the old one is a misjudgment.
-- Names are one visitor's if they differ only in case, in how an accent was typed, in the kind or amount of space around their words, in invisible characters, or in the shape of an apostrophe or a hyphen.
+- Names are one visitor's if they differ only in case, in how an accent was typed, in the kind or amount of space around their words, in invisible characters, or in the shape of an apostrophe or a hyphen. The Turkish ı and İ count as i, so "Sıla" and "Sila" are one visitor.
 - A repeated row isn't merged. It shows up as a record with no partner.
 - One row that can't be read stops the whole run. Other columns are ignored.
 - `--visitor` refuses a name that isn't in the records, so that a slip can't pass as a first-time visitor.
