@@ -149,6 +149,16 @@ test "a row that can't be read is never skipped" {
   expect parse("{header}Ana,2026-01-01\n") fails csv.ParseError { line: 2, .. }
 }
 
+test "ditto marks don't swallow a trip with no exit" {
+  text = """
+    visitor,date,direction,port
+    Ana,2027-01-01,entry,Airport
+    Ana,2027-01-30,exit,"
+    Ana,2027-02-01,entry,"
+    """
+  expect parse(text) fails InvalidRow { line: 3, .. }
+}
+
 test "the header is required" {
   expect parse(each("", "visitor,date\n", "Ana,2026-01-01,entry\n")) fails InvalidRow {
     line: 1,
