@@ -159,6 +159,34 @@ test "ditto marks don't swallow a trip with no exit" {
   expect parse(text) fails InvalidRow { line: 3, .. }
 }
 
+test "wherever a quote is left open, it never takes in a later record" {
+  var lines: List<List<Text>> = [
+    ["visitor", "date", "direction", "port", "note"],
+    ["Ana", "2026-01-01", "entry", "Air", ""],
+    ["Ana", " 2026-01-09 ", " EXIT ", "", "late"],
+    ["Bo", "2026-02-01", "Entry", "Sea", ""],
+  ]
+
+  // Each column gets a turn at each place.
+  turn = each(0..5)
+  for edit cells in lines { cells = cells[turn..] + cells[..turn] }
+
+  (opening_line, opening_cell) = (each(0..3), each(0..5))
+  (closing_line, closing_cell) = (each(opening_line + 1..4), each(0..5))
+  lines[opening_line][opening_cell].insert(0, "\"")
+  lines[closing_line][closing_cell].add("\"")
+
+  text = lines.map(cells => cells.join(",")).join(each("\n", "\r\n"))
+  expect parse(text) fails _
+}
+
+test "a heading or a note may have several lines, and mention a crossing" {
+  note =
+    each("Seen twice,\nby A, B and C", "Asked about her exit\non 2026-01-09", "2026-01-09,exit")
+  expect parse("visitor,date,direction,\"Staff\nnote\"\nAna,2026-01-01,entry,\"{note}\"\n")
+    == [Visitor { name: "Ana", crossings: [enters("2026-01-01")] }]
+}
+
 test "the header is required" {
   expect parse(each("", "visitor,date\n", "Ana,2026-01-01,entry\n")) fails InvalidRow {
     line: 1,
