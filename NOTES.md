@@ -21,6 +21,7 @@
 - Names are one visitor's if they differ only in case, in how an accent was typed, in the kind or amount of space around their words, in invisible characters, or in the shape of an apostrophe or a hyphen. The Turkish ı and İ count as i, so "Sıla" and "Sila" are one visitor.
 - A repeated row isn't merged. It shows up as a record with no partner.
 - One row that can't be read stops the whole run. Other columns are ignored.
+- A cell may have several lines, but it's refused if it has both a date and a direction between its commas and line breaks. That's how a record looks once two stray quotes have swallowed it.
 - `--visitor` refuses a name that isn't in the records, so that a slip can't pass as a first-time visitor.
 - A limit that could limit nobody, such as `--yearly 366` or `--rolling 180/90`, is refused. A limit of 0 days bars entry.
 - Given several yearly limits, the old counter gets the lowest.

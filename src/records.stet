@@ -11,6 +11,7 @@ pub table Problem | message: Str {
   no_name         | "the visitor has no name"
   bad_date        | "the date must be a real one, written as YYYY-MM-DD"
   bad_direction   | "the direction must be entry or exit"
+  hidden_record   | "a quote is left open, and takes in a record from a later line"
 }
 
 pub data InvalidRow { line: Int, problem: Problem }
@@ -62,6 +63,7 @@ pub fn parse(text: Str) -> List<Visitor> {
 
   var reader = csv.named_reader(text, ',')
   proof csv.table_splits_at_first_record(reader.names, csv.without_bom(text, true), ',')
+  if hides_a_record(reader.names.join(",")) { fail InvalidRow { line: 1, problem: :hidden_record } }
   reader.rename_columns(name => name.trim().lower_ascii())
   columns = Columns {
     name: column(reader, "visitor"),
@@ -105,10 +107,22 @@ fn parse_row(cells: [Text], columns: Columns) -> Row {
       )
   }
 
+  if cells.any(cell => hides_a_record(cell)) { fail Problem.hidden_record }
   crossing = parse_crossing(cells[columns.date].trim(), cells[columns.direction].trim())
   row = Row(unicode.trim(cells[columns.name]), crossing)
   if row.key.is_empty() { fail Problem.no_name }
   row
+}
+
+// Two stray quotes, such as ditto marks, make valid CSV in which the lines between them are one
+// cell. A real note may have several lines too, so this looks for a record's date and direction in
+// it.
+fn hides_a_record(text: Str) -> Bool {
+  if not text.has('\n') { return false }
+
+  parts = text.replace("\n", ",").split(',').map(part => part.trim().lower_ascii())
+  parts.any(part => Date.read(part) is not none)
+    and parts.any(part => Direction.from_name(part) is not none)
 }
 
 fn column(reader: csv.Reader, name: Str) -> Size {

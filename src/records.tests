@@ -156,7 +156,7 @@ test "ditto marks don't swallow a trip with no exit" {
     Ana,2027-01-30,exit,"
     Ana,2027-02-01,entry,"
     """
-  expect parse(text) fails InvalidRow { line: 3, .. }
+  expect parse(text) fails InvalidRow { line: 3, problem: :hidden_record }
 }
 
 test "wherever a quote is left open, it never takes in a later record" {
