@@ -128,6 +128,15 @@ fn review_all(visitors: [Visitor], question: Question, only_misjudged: Bool) -> 
 
   claim if succeeds { review.of_visitor.calls.size == visitors.size }
 
+  // Nobody is shown with another visitor's answer.
+  claim before report.visitor(name, found, asked) {
+    at = review.of_visitor.calls.size - 1
+    (last review.of_visitor returned reviewed and found == reviewed)
+      and 0 <= at < visitors.size
+      and name == visitors[at].name
+      and asked == question
+  }
+
   // The summary counts every misjudged history, and --misjudged hides none of them.
   claim before report.summary(misjudged, total) {
     misjudged == misjudged_so_far() and total == visitors.size
