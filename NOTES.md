@@ -1,7 +1,7 @@
 # Notes
 
 ## Open questions
-- **Does leaving and returning on one day begin a new visit?** The spec only says that the day counts once. Here it does begin one, so the per-visit count starts again, while the yearly and rolling counts carry on.
+- **Does leaving and returning on one day begin a new visit?** The spec only says that the day counts once. Here it does begin one, so the per-visit count starts again, while the yearly and rolling counts carry on. With only `--per-visit 45`, someone can be in the country on 89 days in a row, and then do it again.
 - **Should a past overstay bar the next trip?** Here it doesn't. Its days count like any others.
 - **What if a record is dated after the planned entry?** The spec asks about the next trip, so here that visitor's answer is undecided. The old counter's verdict isn't held against it then, though its counted days are.
 - **Which allowance did the old counter enforce?** The spec gives none, so it gets the user's yearly limit. Without one, it approves every stay.
@@ -19,10 +19,10 @@
 - An exit with no entry record also makes the answer undecided, and so does a visitor's being still in the country.
 - While a record is missing, the new counter gives no dates and no counts, and any verdict of the old one is a misjudgment.
 - Names are one visitor's if they differ only in case, in how an accent was typed, in the kind or amount of space around their words, in invisible characters, or in the shape of an apostrophe or a hyphen. The Turkish ı and İ count as i, so "Sıla" and "Sila" are one visitor.
-- A repeated row isn't merged. It shows up as a record with no partner.
-- One row that can't be read stops the whole run. Other columns are ignored.
+- A repeated row isn't merged. It shows up as a record with no partner, unless a day trip's entry and exit are both repeated in turn. That's two trips on one day, which the old counter miscounts.
+- One row that can't be read stops the whole run, even a row of empty cells. Other columns are ignored, but no two may have the same heading.
 - A cell may have several lines, but it's refused if it has both a date and a direction between its commas and line breaks. That's how a record looks once two stray quotes have swallowed it.
-- `--visitor` refuses a name that isn't in the records, so that a slip can't pass as a first-time visitor.
+- `--visitor` refuses a name that isn't in the records, so that a slip can't pass as a first-time visitor. If it's given twice, only the last one counts.
 - A limit that could limit nobody, such as `--yearly 366` or `--rolling 180/90`, is refused. A limit of 0 days bars entry.
 - Given several yearly limits, the old counter gets the lowest.
 - Dates lie in the years 1 to 9999.
