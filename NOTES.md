@@ -1,28 +1,32 @@
 # Notes
 
 ## Open questions
-- **Does leaving and returning on one day begin a new visit?** The spec only says that the day counts once. Here it does begin one, so the per-visit count starts again, while the yearly and rolling counts carry on. With only `--per-visit 45`, someone can be in the country on 89 days in a row, and then do it again.
-- **Should a past overstay bar the next trip?** Here it doesn't. Its days count like any others.
-- **What if a record is dated after the planned entry?** The spec asks about the next trip, so here that visitor's answer is undecided. The old counter's verdict isn't held against it then, though its counted days are.
-- **Which allowance did the old counter enforce?** The spec gives none, so it gets the user's yearly limit. Without one, it approves every stay.
-- **Should visitors be identified by passport number?** Here they go by name. A misspelling, a dropped accent ("EMILE" for "Émile"), a letter from another alphabet or another order of names makes a second visitor, so the first could be given too many days with no warning. Two people with one name are counted as one, unless something in the `visitor` column tells them apart.
+None.
 
 ## Rules that must always hold
 1. A day counts once, even when someone leaves and returns on it.
-2. An approved stay satisfies every limit on each of its days.
-3. Nobody is given less than the limits allow: the day after the last permitted day would break a limit, and so would any entry before the earliest one.
+2. An approved stay satisfies every limit on each of its days. With `--plans`, that's still so if the visitor takes all their approved trips.
+3. Nobody is given less than the limits and their approved trips allow: the day after the last permitted day would break a limit, or overlap an approved trip or push it over a limit, and so would any entry before the earliest one.
 4. A past trip with no exit record makes the answer undecided until staff resolve it.
 5. No entry or exit record is lost, changed or made up, in reading the file or in pairing.
-6. A history is reported as misjudged exactly when the old counter's days or verdict differ from the new ones. Only the days are compared if complete records run past the planned entry.
+6. A history, or a row of the plans, is reported as misjudged exactly when the old counter's days or verdict differ from the new ones. Only the days are compared if complete records run past the planned entry.
+7. Every row of the plans is judged once, and no row changes the answer to a row above it or to another visitor.
 
 ## Other rules
+- Leaving and returning on one day begins a new visit, so the per-visit count starts again, while the yearly and rolling counts carry on. With only `--per-visit 45`, someone can be in the country on 89 days in a row, and then do it again.
+- A past overstay doesn't bar the next trip. Its days count like any others.
+- A record that's dated after the planned entry makes the answer undecided. The old counter's verdict isn't held against it then, though its counted days are.
+- The old counter gets the lowest of the user's yearly limits. Without one, it approves every stay.
+- Visitors go by name. A misspelling, a dropped accent ("EMILE" for "Émile"), a letter from another alphabet or another order of names makes a second visitor. Two people with one name are counted as one, unless something in the `visitor` column tells them apart.
 - An exit with no entry record also makes the answer undecided, and so does a visitor's being still in the country.
 - While a record is missing, the new counter gives no dates and no counts, and any verdict of the old one is a misjudgment.
 - Names are one visitor's if they differ only in case, in how an accent was typed, in the kind or amount of space around their words, in invisible characters, or in the shape of an apostrophe or a hyphen. The Turkish ı and İ count as i, so "Sıla" and "Sila" are one visitor.
 - A repeated row isn't merged. It shows up as a record with no partner, unless a day trip's entry and exit are both repeated in turn. That's two trips on one day, which the old counter miscounts.
 - One row that can't be read stops the whole run, even a row of empty cells. Other columns are ignored, but no two may have the same heading.
-- A cell may have several lines, but it's refused if it has both a date and a direction between its commas and line breaks. That's how a record looks once two stray quotes have swallowed it.
+- A cell may have several lines, but it's refused if it has both a date and a direction between its commas and line breaks. That's how a record looks once two stray quotes have swallowed it. In the plans, such a cell is refused if it has two dates.
 - `--visitor` refuses a name that isn't in the records, so that a slip can't pass as a first-time visitor. If it's given twice, only the last one counts.
 - A limit that could limit nobody, such as `--yearly 366` or `--rolling 180/90`, is refused. A limit of 0 days bars entry.
-- Given several yearly limits, the old counter gets the lowest.
 - Dates lie in the years 1 to 9999.
+- A repeated row of the plans is another trip. It overlaps the first if that was approved, unless it's a day trip, which is approved again and counts once.
+- Of two approved trips with one entry day, "Limited by" gives the shorter first.
+- The whole plans file is checked, even the rows that `--visitor` leaves out. Plans with no rows give a report of 0 trips.
