@@ -7,6 +7,13 @@ pub data Trip { entry: Day, exit: Day } where entry <= exit
 
 pub fn Trip.length(self) -> DayCount { @exit - @entry + 1 }
 
+// Someone may leave and return on one day, so sharing just that day isn't overlapping.
+pub fn Trip.overlaps(self, other: Trip) -> Bool {
+  claim result == not (@exit <= other.entry or other.exit <= @entry)
+
+  @entry < other.exit and other.entry < @exit
+}
+
 pub spec fn was_present(trips: [Trip], day: Int) -> Bool {
   any trip in trips { trip.entry <= day <= trip.exit }
 }
@@ -70,6 +77,14 @@ pub fn History.days_in(self, from: Int, until: Int) -> DayCount {
   claim result == days_present(@trips, from, until)
 
   @days_before(until) - @days_before(from)
+}
+
+// Counts the days that one more trip would add to `days_in`.
+pub fn History.days_added(self, added: Trip, from: Int, until: Int) -> Int {
+  claim result == days_present(@trips + [added], from, until) - days_present(@trips, from, until)
+
+  (first, end) = (max(from, added.entry), min(until, added.exit + 1))
+  if first < end { end - first - @days_in(first, end) } else { 0 }
 }
 
 fn History.days_before(self, day: Int) -> DayCount {

@@ -67,16 +67,20 @@ pub fn Limit.allowance(self) -> DayCount {
   }
 }
 
-pub fn Limit.count(self, past: History, entry: Day, day: Day) -> Int {
-  require entry <= day
-  claim result == counted(self, past.trips, entry, day)
-
-  from = match self {
+// The first of the days that are counted on one day of a stay.
+fn Limit.counts_from(self, entry: Day, day: Day) -> Int {
+  match self {
     :per_visit(_) => entry
     :yearly(_) => calendar.start_of_year(day)
     :rolling(rolling) => day + 1 - rolling.window
   }
+}
 
+pub fn Limit.count(self, past: History, entry: Day, day: Day) -> Int {
+  require entry <= day
+  claim result == counted(self, past.trips, entry, day)
+
+  from = @counts_from(entry, day)
   proof split_at_entry(past.trips, entry, day, from, day + 1)
   if from < entry { past.days_in(from, entry) + day + 1 - entry } else { day + 1 - from }
 }
@@ -86,6 +90,36 @@ pub fn Limit.permits(self, past: History, entry: Day, day: Day) -> Bool {
   claim result == is_satisfied(self, past.trips, entry, day)
 
   @count(past, entry, day) <= @allowance()
+}
+
+// Says whether a trip that satisfies the limit still would if another were taken too.
+pub fn Limit.survives(self, past: History, trip: Trip, added: Trip) -> Bool {
+  proved require every day in trip.entry..trip.exit + 1 {
+    is_satisfied(self, past.trips, trip.entry, day)
+  }
+
+  claim result == every day in trip.entry..trip.exit + 1 {
+    is_satisfied(self, past.trips + [added], trip.entry, day)
+  }
+
+  if trip.entry <= added.entry or added.exit + @reach() < trip.entry { return true }
+
+  // A count grows during a trip, so the last day is the likeliest to be over.
+  for day in reverse trip.entry..trip.exit + 1 {
+    more = past.days_added(added, @counts_from(trip.entry, day), trip.entry)
+    if @count(past, trip.entry, day) + more > @allowance() { return false }
+  }
+
+  true
+}
+
+// A day in the country can count toward another trip's limit for this many days after it.
+fn Limit.reach(self) -> DayCount {
+  match self {
+    :per_visit(_) => 0
+    :yearly(_) => 365
+    :rolling(rolling) => rolling.window - 1
+  }
 }
 
 // True if a stay this long breaks the limit whenever it begins. A stay that crosses the new year
