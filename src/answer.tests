@@ -29,6 +29,22 @@ test "the planned stay may begin on the day of the last exit, but no sooner" {
   expect ask([past], [:yearly(90)], trip("2027-01-09", "2027-01-20")) == :later_trip(past.exit)
 }
 
+test "a decision counts the approved trips' days, and names the trips that end the stay" {
+  past = History([trip("2027-01-01", "2027-01-05")])
+  approved = [trip("2027-03-10", "2027-03-19"), trip("2027-02-01", "2027-02-03")]
+  limits: List<Limit> = [:per_visit(10), :yearly(90)]
+  question = Question { limits, planned: trip("2027-03-01", "2027-03-12") }
+  expect for_visitor(:complete(past), question, approved) == :decided(Decision {
+    is_approved: false,
+    last_permitted_day: day("2027-03-10"),
+    ended_by: [:per_visit(10)],
+    would_spoil: [approved[0]],
+    earliest_entry: none,
+    counts_on_entry: [(:per_visit(10), 1), (:yearly(90), 9)],
+    overlaps_another: true,
+  })
+}
+
 type Few = Int where 0 <= it <= 9
 
 // The trips begin just before a new year, and the planned stay follows the last of them.

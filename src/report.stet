@@ -40,11 +40,9 @@ fn row(label: Str, value: Str) -> List<Text> { [label, value] }
 fn days(count: Int) -> Text { count.with_noun("day") }
 
 fn decision_rows(decision: Decision, entry: Day) -> List<List<Text>> {
-  cause = if decision.ended_by.is_empty() {
-    "the end of the calendar"
-  } else {
-    describe_limits(decision.ended_by)
-  }
+  var causes = decision.ended_by.map(one => describe_limit(one))
+    + decision.would_spoil.map(other => "the trip from {date(other.entry)} to {date(other.exit)}")
+  if causes.is_empty() { causes.push("the end of the calendar") }
 
   last = if decision.last_permitted_day is some(day) {
     "{date(day)} ({days(day - entry + 1)})"
@@ -62,7 +60,7 @@ fn decision_rows(decision: Decision, entry: Day) -> List<List<Text>> {
     decision.counts_on_entry.map(((one, count)) => "{count.with_commas()} of {describe_limit(one)}")
   [
     row("Last permitted day", last),
-    row("Limited by", cause),
+    row("Limited by", causes.join("; ")),
     row("Earliest entry", earliest),
     row("Count on entry day", counts.join("; ")),
   ]
@@ -95,6 +93,8 @@ fn describe_faults(found: Review) -> Text {
   if found.has_wrong_verdict() {
     faults.push(match found.answer.verdict() {
       :approved => "refuses a stay that the limits allow"
+      :refused if found.answer is :decided(decision) and decision.overlaps_another =>
+        "approves a stay that overlaps another"
       :refused => "approves a stay that breaks a limit"
       :undecided => "gives a verdict though a record is missing"
     })

@@ -15,11 +15,11 @@ pub data Review { paired: Paired, answer: Answer, old_approves: Bool, years: Lis
 
 pub fn of_visitor(crossings: [Crossing], question: Question) -> Review {
   claim if succeeds {
-    result.answer.verdict() == answer.right_verdict(result.paired, question)
+    result.answer.verdict() == answer.right_verdict(result.paired, question, [])
   }
 
   claim if succeeds {
-    answer.has_right_details(result.answer, result.paired, question)
+    answer.has_right_details(result.answer, result.paired, question, [])
   }
 
   claim if succeeds {
