@@ -34,15 +34,15 @@ pub fn Answer.verdict(self) -> Verdict {
 }
 
 // The verdict that the spec calls for, given the visitor's trips that are already approved.
-pub spec fn right_verdict(paired: Paired, question: Question, approved: [Trip]) -> Verdict {
+pub spec fn right_verdict(
+  paired: Paired,
+  limits: [Limit],
+  approved: [Trip],
+  planned: Trip,
+) -> Verdict {
   :complete(past) = paired else return :undecided
-  planned = question.planned
   if any trip in past.trips { trip.exit > planned.entry } { return :undecided }
-  if is_approvable(question.limits, past.trips + approved, approved, planned) {
-    :approved
-  } else {
-    :refused
-  }
+  if is_approvable(limits, past.trips + approved, approved, planned) { :approved } else { :refused }
 }
 
 // All that staff are told besides the verdict.
@@ -74,7 +74,7 @@ pub spec fn can_all_be_taken(paired: Paired, limits: [Limit], approved: [Trip]) 
 
 pub fn for_visitor(paired: Paired, question: Question, approved: [Trip] = []) -> Answer {
   proved require can_all_be_taken(paired, question.limits, approved)
-  claim result.verdict() == right_verdict(paired, question, approved)
+  claim result.verdict() == right_verdict(paired, question.limits, approved, question.planned)
   claim has_right_details(result, paired, question, approved)
 
   match paired {

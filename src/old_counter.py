@@ -23,3 +23,8 @@ def days_by_year(pairs):
 
 def approves(pairs, entry, exit, yearly_limit):
     return stay_counter.may_stay(to_trips(pairs), stay_counter.Trip(entry, exit), yearly_limit)
+
+
+def approves_each(pairs, stays, yearly_limit):
+    trips = to_trips(pairs)
+    return [stay_counter.may_stay(trips, stay, yearly_limit) for stay in to_trips(stays)]

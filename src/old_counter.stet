@@ -14,4 +14,8 @@ pub port OldCounter {
   days_by_year(pairs: [Pair]) readonly -> Map<time.Year, Int>
 
   approves(pairs: [Pair], entry: Date, exit: Date, yearly_limit: Int?) readonly -> Bool
+
+  // Asks that about each stay by itself. A long history is sent to Python just once.
+  approves_each(pairs: [Pair], stays: [Pair], yearly_limit: Int?) readonly -> List<Bool>
+    guarded claim result.size == stays.size
 }

@@ -48,3 +48,10 @@ test "a stay is judged by its own calendar years" {
   expect OldCounter.approves(pairs, date("2027-01-01"), date("2027-01-05"), 5)
   expect OldCounter.approves(pairs, date("2026-02-01"), date("2029-01-01"), none)
 }
+
+test "each of several stays is judged as if it were the only one" {
+  (three_days, four_days) = (whole("2027-02-01", "2027-02-03"), whole("2027-03-01", "2027-03-04"))
+  past = [whole("2027-01-01", "2027-01-02")]
+  expect OldCounter.approves_each(past, [three_days, four_days, three_days], 5)
+    == [true, false, true]
+}

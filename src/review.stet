@@ -1,21 +1,29 @@
 // Puts one visitor's records through both counters, and finds where the old one goes wrong.
+part several_trips
+
 import time { Year }
 import ./answer { Answer, Question, Verdict }
 import ./calendar
+import ./clash
 import ./history { Trip, days_present_in_year }
 import ./limit { Limit }
-import ./old_counter { Crossing, OldCounter }
+import ./old_counter { Crossing, OldCounter, Pair }
 import ./pairing { Paired }
-import ./stay
 
 // The new count is none while records are missing.
 pub data YearCount { year: Year, old_days: Int, new_days: Int? }
 
-pub data Review { paired: Paired, answer: Answer, old_approves: Bool, years: List<YearCount> }
+pub data Review {
+  paired: ProofOnly<Paired>,
+  answer: Answer,
+  old_approves: Bool,
+  years: List<YearCount>,
+}
 
 pub fn of_visitor(crossings: [Crossing], question: Question) -> Review {
   claim if succeeds {
-    result.answer.verdict() == answer.right_verdict(result.paired, question, [])
+    result.answer.verdict()
+      == answer.right_verdict(result.paired, question.limits, [], question.planned)
   }
 
   claim if succeeds {
@@ -61,7 +69,7 @@ pub fn of_visitor(crossings: [Crossing], question: Question) -> Review {
   claim if succeeds {
     last OldCounter.days_by_year returned old_days
       and result.is_misjudged()
-        == counters_differ(result.paired, question, old_days, result.old_approves)
+        == counters_differ(result.paired, question, [], old_days, result.old_approves)
   }
 
   pairs = OldCounter.pair(crossings)
@@ -71,7 +79,7 @@ pub fn of_visitor(crossings: [Crossing], question: Question) -> Review {
     answer: answer.for_visitor(paired, question),
     old_approves: OldCounter.approves(pairs, entry, exit, lowest_yearly(question.limits)),
     years: count_years(paired, OldCounter.days_by_year(pairs)),
-    paired,
+    paired: proof_only(paired),
   }
 }
 
@@ -79,6 +87,7 @@ pub fn of_visitor(crossings: [Crossing], question: Question) -> Review {
 spec fn counters_differ(
   paired: Paired,
   question: Question,
+  approved: [Trip],
   old_days: Map<Year, Int>,
   old_approves: Bool,
 ) -> Bool {
@@ -87,7 +96,8 @@ spec fn counters_differ(
 
   planned = question.planned
   (every trip in past.trips { trip.exit <= planned.entry })
-    and old_approves != stay.is_permitted(question.limits, past.trips, planned.entry, planned.exit)
+    and old_approves
+      != clash.is_approvable(question.limits, past.trips + approved, approved, planned)
 }
 
 spec fn is_miscount(trips: [Trip], old_days: Map<Year, Int>) -> Bool {

@@ -66,3 +66,37 @@ test "a year that the old counter leaves out is still listed" {
   expect found.years == [YearCount { year: 2026, old_days: 0, new_days: 2 }]
     and found.is_misjudged()
 }
+
+fn verdicts(crossings: [Crossing], limits: [Limit], trips: [Trip]) -> List<Verdict> {
+  of_trips(crossings, limits, trips).map(found => found.answer.verdict())
+}
+
+test "trips that each fit can break a limit together, and the one that's listed first wins" {
+  (spring, summer) = (trip("2027-03-01", "2027-03-06"), trip("2027-07-01", "2027-07-06"))
+  expect verdicts([], [:yearly(11)], [spring, summer]) == [:approved, :refused]
+  expect verdicts([], [:yearly(11)], [summer, spring]) == [:approved, :refused]
+  expect verdicts([], [:yearly(12)], [summer, spring]) == [:approved, :approved]
+}
+
+test "a refused or undecided trip counts for nothing" {
+  crossings = [enters("2027-01-10"), leaves("2027-01-10")]
+  trips = [
+    trip("2027-01-09", "2027-01-15"),
+    trip("2027-01-10", "2027-01-20"),
+    trip("2027-01-10", "2027-01-19"),
+  ]
+  expect verdicts(crossings, [:yearly(10)], trips) == [:undecided, :refused, :approved]
+}
+
+test "a repeated trip overlaps itself, unless it's a day trip" {
+  (one_day, two_days) = (trip("2027-03-01", "2027-03-01"), trip("2027-03-01", "2027-03-02"))
+  expect verdicts([], [:yearly(1)], [one_day, one_day]) == [:approved, :approved]
+  expect verdicts([], [:yearly(9)], [two_days, two_days]) == [:approved, :refused]
+}
+
+test "the old counter knows nothing of the other planned trips" {
+  trips = [trip("2027-03-01", "2027-03-06"), trip("2027-07-01", "2027-07-06")]
+  found = of_trips([enters("2027-01-01"), leaves("2027-01-02")], [:yearly(8)], trips)[1]
+  expect found.years == [YearCount { year: 2027, old_days: 2, new_days: 2 }]
+  expect found.old_approves and found.is_misjudged()
+}
