@@ -22,7 +22,7 @@ pub fn is_real_date(date: Date) -> Bool { date.year >= 1 }
 data Columns { name: Size, date: Size, direction: Size }
 
 // The cells of each line that isn't blank, beginning with the header.
-spec fn lines_of(text: [u8]) -> List<List<List<u8>>> {
+pub spec fn lines_of(text: [u8]) -> List<List<List<u8>>> {
   csv.table_of(csv.without_bom(text, true), ',')
 }
 
@@ -118,11 +118,16 @@ fn parse_row(cells: [Text], columns: Columns) -> Row {
 // cell. A real note may have several lines too, so this looks for a record's date and direction in
 // it.
 fn hides_a_record(text: Str) -> Bool {
-  if not text.has('\n') { return false }
-
-  parts = text.replace("\n", ",").split(',').map(part => part.trim().lower_ascii())
+  parts = swallowed_cells(text)
   parts.any(part => Date.read(part) is not none)
     and parts.any(part => Direction.from_name(part) is not none)
+}
+
+// The cells that a cell would have been without its quotes, if it has several lines.
+pub fn swallowed_cells(text: Str) -> List<Text> {
+  if not text.has('\n') { return [] }
+
+  text.replace("\n", ",").split(',').map(part => part.trim().lower_ascii())
 }
 
 fn column(reader: csv.Reader, name: Str) -> Size {
