@@ -1,6 +1,7 @@
 // days-left RECORDS --entry DATE --days N LIMIT...
+// days-left RECORDS --plans FILE LIMIT...
 //
-// Reads the options and the records, and prints a review of each visitor.
+// Reads the options and the records, and prints a review of each visitor or each planned trip.
 must only panic explicitly
 
 import cli
@@ -9,9 +10,11 @@ import io
 import system
 import time { Date }
 import ./answer { Question }
+import ./batch
 import ./calendar { DayCount }
 import ./history { Trip }
 import ./limit { Limit, Rolling, YearlyDays }
+import ./plans { Plan }
 import ./records
 import ./report
 import ./review
@@ -21,26 +24,29 @@ type StayLength = Int where 1 <= it <= calendar.total_days
 
 // Says how long each visitor may stay on the next trip, and whom the old counter misjudges.
 // RECORDS is a CSV file with the columns visitor, date and direction.
+// Give --entry and --days, or else --plans, a CSV file with the columns visitor, entry and exit.
 data Options {
   file: cli.FileOrDash,
-  entry: Date,                // the planned day of entry
-  days: StayLength,           // the planned stay's length, including the days of entry and exit
-  per_visit: List<DayCount>,  // allow N days in one visit
-  yearly: List<YearlyDays>,   // allow N days in a calendar year
-  rolling: List<Rolling>,     // allow DAYS in any WINDOW days, as in 90/180
-  visitor: Text?,             // review only this visitor
-  misjudged: Bool,            // show only the histories that the old counter misjudges
+  entry: Date?,                 // the planned day of entry
+  days: StayLength?,            // the planned stay's length, including the days of entry and exit
+  plans: List<cli.FileOrDash>,  // judge each visitor's own trips, together
+  per_visit: List<DayCount>,    // allow N days in one visit
+  yearly: List<YearlyDays>,     // allow N days in a calendar year
+  rolling: List<Rolling>,       // allow DAYS in any WINDOW days, as in 90/180
+  visitor: Text?,               // review only this visitor
+  misjudged: Bool,              // show only the histories or trips that the old counter misjudges
 }
 
 Options is cli.Cli {
   file as "RECORDS",
   entry as "--entry DATE",
+  plans as "--plans FILE",
   rolling as "--rolling DAYS/WINDOW",
   visitor as "--visitor NAME"
 }
 
 table Exit      | code: u8 {
-  bad_records   | 1
+  bad_input     | 1
   bad_usage     | 2
   output_lost   | 3
   wrong_pairing | 4
@@ -48,71 +54,128 @@ table Exit      | code: u8 {
 
 type Failure { exit: Exit, message: Text }
 
-fn Options.question(self) -> Question {
-  claim if succeeds {
-    result.planned.entry == time.epoch_day(@entry) and result.planned.length() == @days
-  }
+fn bad_usage(message: Str) -> Failure { Failure { exit: :bad_usage, message } }
 
-  // No limit is dropped, made up or taken for another kind.
-  claim if succeeds {
-    every one: Limit {
-      result.limits.has(one) == match one {
-        :per_visit(days) => @per_visit.has(days)
-        :yearly(days) => @yearly.has(days)
-        :rolling(rolling) => @rolling.has(rolling)
-      }
+// No limit is dropped, made up or taken for another kind.
+spec fn Options.has_just(self, limits: [Limit]) -> Bool {
+  every one: Limit {
+    limits.has(one) == match one {
+      :per_visit(days) => @per_visit.has(days)
+      :yearly(days) => @yearly.has(days)
+      :rolling(rolling) => @rolling.has(rolling)
     }
   }
+}
 
-  claim fails
-    == (@per_visit.size + @yearly.size + @rolling.size == 0
-      or @entry.year < 1
-      or time.epoch_day(@entry) + @days - 1 > calendar.last_day)
+fn Options.limits(self) -> List<Limit> {
+  claim if succeeds { @has_just(result) }
+  claim fails == (@per_visit.size + @yearly.size + @rolling.size == 0)
 
   limits = @per_visit.map(days => Limit.per_visit(days))
     + @yearly.map(days => Limit.yearly(days))
     + @rolling.map(rolling => Limit.rolling(rolling))
   if limits.is_empty() {
-    fail Failure {
-      exit: :bad_usage,
-      message: "give at least one of --per-visit, --yearly and --rolling",
-    }
+    fail bad_usage("give at least one of --per-visit, --yearly and --rolling")
   }
 
-  entry = @entry.day_number()
-  exit = entry + @days - 1
-  if not records.is_real_date(@entry) or exit > calendar.last_day {
-    fail Failure { exit: :bad_usage, message: "the planned stay must lie in the years 1 to 9999" }
+  limits
+}
+
+fn Options.question(self) -> Question {
+  claim if succeeds {
+    @entry is some(date)
+      and result.planned.entry == time.epoch_day(date)
+      and result.planned.length() == @days
+      and @has_just(result.limits)
+  }
+
+  claim succeeds
+    == (@per_visit.size + @yearly.size + @rolling.size > 0
+      and @entry is some(date)
+      and @days is some(days)
+      and date.year >= 1
+      and time.epoch_day(date) + days - 1 <= calendar.last_day)
+
+  date = @entry else fail bad_usage("--entry is needed (see --help)")
+  days = @days else fail bad_usage("--days is needed (see --help)")
+  limits = @limits()
+  entry = date.day_number()
+  exit = entry + days - 1
+  if not records.is_real_date(date) or exit > calendar.last_day {
+    fail bad_usage("the planned stay must lie in the years 1 to 9999")
   }
 
   Question { limits, planned: Trip { entry, exit } }
 }
 
-fn read_visitors(file: cli.FileOrDash) -> List<Visitor> {
-  bytes = io.reader_or_stdin(file.path()).read_all() catch e {
-    fail Failure { exit: :bad_records, message: "{e}" }
+fn Options.plans_file(self) -> cli.FileOrDash? {
+  file = try @plans.first()
+  if @plans.size > 1 { fail bad_usage("--plans was given twice") }
+  if @entry is not none or @days is not none {
+    fail bad_usage("--plans can't be given with --entry or --days")
   }
 
-  text = bytes.utf8() else fail Failure { exit: :bad_records, message: "the records aren't UTF-8" }
+  if file.file() is none and @file.file() is none {
+    fail bad_usage("the records and --plans can't both be -")
+  }
+
+  file
+}
+
+fn read_bytes(file: cli.FileOrDash) -> List<u8> {
+  io.reader_or_stdin(file.path()).read_all() catch e {
+    fail Failure { exit: :bad_input, message: "{e}" }
+  }
+}
+
+fn read_visitors(file: cli.FileOrDash) -> List<Visitor> {
+  bytes = read_bytes(file)
+  text = bytes.utf8() else fail Failure { exit: :bad_input, message: "the records aren't UTF-8" }
   records.parse(text) catch e {
     message = match e {
       records.InvalidRow(row) => "line {row.line}: {row.problem.message}"
       csv.ParseError(error) => "{error}"
     }
 
-    fail Failure { exit: :bad_records, message }
+    fail Failure { exit: :bad_input, message }
+  }
+}
+
+fn read_plans(file: cli.FileOrDash, visitors: [Visitor]) -> List<Plan> {
+  name = file.file()?.text() else "standard input"
+  bytes = read_bytes(file)
+  text = bytes.utf8() else {
+    at = bytes.find_invalid_utf8() else panic("they aren't UTF-8")
+    line = bytes[..at].count(byte => byte == '\n') + 1
+    fail Failure { exit: :bad_input, message: "{name}: line {line}: the row isn't UTF-8" }
+  }
+
+  plans.parse(text, visitors) catch e {
+    message = match e {
+      plans.InvalidRow(row) => "{name}: line {row.line}: {row.problem.message}"
+      csv.ParseError(error) => "{name}: {error}"
+    }
+
+    fail Failure { exit: :bad_input, message }
   }
 }
 
 // An unknown name is more likely a slip than a first-time visitor, who would get every day.
+fn find_visitor(visitors: [Visitor], name: Str) -> Size {
+  visitors.find_where(visitor => visitor.is_named(name))
+    else fail bad_usage("the records have no visitor named {name}")
+}
+
 fn choose(take visitors: List<Visitor>, wanted: Text?) -> List<Visitor> {
   name = wanted else return visitors
-  visitors.retain(visitor => visitor.is_named(name))
-  if visitors.is_empty() {
-    fail Failure { exit: :bad_usage, message: "the records have no visitor named {name}" }
-  }
+  [visitors[find_visitor(visitors, name)]]
+}
 
-  visitors
+fn wrong_pairing(name: Str) -> Failure {
+  Failure {
+    exit: :wrong_pairing,
+    message: "the old module's pairing doesn't match the records of {name}",
+  }
 }
 
 spec fn misjudged_so_far() -> Int {
@@ -153,10 +216,7 @@ fn review_all(visitors: [Visitor], question: Question, only_misjudged: Bool) -> 
     invariant report.visitor.calls.size == if only_misjudged { misjudged } else { at }
 
     found = review.of_visitor(visitor.crossings, question) catch _ {
-      fail Failure {
-        exit: :wrong_pairing,
-        message: "the old module's pairing doesn't match the records of {visitor.name}",
-      }
+      fail wrong_pairing(visitor.name)
     }
 
     if found.is_misjudged() { misjudged += 1 } else if only_misjudged { continue }
@@ -166,10 +226,40 @@ fn review_all(visitors: [Visitor], question: Question, only_misjudged: Bool) -> 
   text + "\n" + report.summary(misjudged, visitors.size)
 }
 
+fn review_trips(rows: [Plan], visitors: [Visitor], limits: [Limit], only_misjudged: Bool) -> Text {
+  require every row in rows { row.visitor < visitors.size }
+
+  reviews = batch.judge(rows, visitors, limits) catch e { fail wrong_pairing(e.name) }
+  var text = report.limits_line(limits), misjudged = 0
+  for at, row in rows {
+    found = reviews[at]
+    if found.is_misjudged() { misjudged += 1 } else if only_misjudged { continue }
+    text.add("\n{report.planned_trip(visitors[row.visitor].name, found, row.trip)}")
+  }
+
+  text + "\n" + report.trips_summary(misjudged, rows.size)
+}
+
+fn review_plans(options: Options, file: cli.FileOrDash) -> Text {
+  limits = options.limits()
+  visitors = read_visitors(options.file)
+  var rows = read_plans(file, visitors)
+  if options.visitor is some(name) {
+    chosen = find_visitor(visitors, name)
+    rows.retain(row => row.visitor == chosen)
+  }
+
+  review_trips(rows, visitors, limits, options.misjudged)
+}
+
 fn run(options: Options) {
-  question = options.question()
-  visitors = choose(read_visitors(options.file), options.visitor)
-  text = review_all(visitors, question, options.misjudged)
+  text = if options.plans_file() is some(file) {
+    review_plans(options, file)
+  } else {
+    question = options.question()
+    review_all(choose(read_visitors(options.file), options.visitor), question, options.misjudged)
+  }
+
   io.write_stdout(text) catch e {
     fail Failure { exit: :output_lost, message: "the output is incomplete: {e}" }
   }

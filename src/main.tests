@@ -216,3 +216,307 @@ test "the whole report matches a slow model" (
     expect run_command(command, input: records_of(travelers)) == CommandResult { stdout: expected }
   })
 }
+
+// The plans are both in plans.csv and on standard input.
+fn expect_plans(recorded: Str, planned: Str, options: Str, expected: CommandResult) {
+  with_tool(() => {
+    scenarios.write_file("records.csv", recorded)
+    scenarios.write_file("plans.csv", planned)
+    expect run_command("records.csv {options}", input: planned) == expected
+  })
+}
+
+test "a visitor's approved trips count against their later rows, and nobody else's" with scenarios {
+  recorded = """
+    visitor,date,direction
+    Ana Ruiz,2027-01-01,entry
+    Ana Ruiz,2027-01-20,exit
+    Bo Lindqvist,2026-10-13,entry
+    Bo Lindqvist,2026-12-31,exit
+    Emi Sato,,
+    """
+  planned = """
+    visitor,entry,exit
+    Ana Ruiz,2027-03-01,2027-04-09
+    Emi Sato,2027-07-01,2027-07-14
+    Ana Ruiz,2027-05-01,2027-06-09
+    Ana Ruiz,2027-06-01,2027-06-20
+    """
+  stdout = """
+    Limits: 90 days in any 180
+
+    Ana Ruiz, 2027-03-01 to 2027-04-09 (40 days): approved
+      Last permitted day  2027-05-09 (70 days)
+      Limited by          90 days in any 180
+      Earliest entry      2027-03-01
+      Count on entry day  21 of 90 days in any 180
+      Days in 2027        old 20, new 20
+      Old counter         approved
+
+    Emi Sato, 2027-07-01 to 2027-07-14 (14 days): approved
+      Last permitted day  2027-09-28 (90 days)
+      Limited by          90 days in any 180
+      Earliest entry      2027-07-01
+      Count on entry day  1 of 90 days in any 180
+      Old counter         approved
+
+    Ana Ruiz, 2027-05-01 to 2027-06-09 (40 days): refused
+      Last permitted day  2027-05-30 (30 days)
+      Limited by          90 days in any 180
+      Earliest entry      2027-05-31
+      Count on entry day  61 of 90 days in any 180
+      Days in 2027        old 20, new 20
+      Old counter         approved
+      MISJUDGED           the old counter approves a stay that breaks a limit
+
+    Ana Ruiz, 2027-06-01 to 2027-06-20 (20 days): approved
+      Last permitted day  2027-07-20 (50 days)
+      Limited by          90 days in any 180
+      Earliest entry      2027-06-01
+      Count on entry day  61 of 90 days in any 180
+      Days in 2027        old 20, new 20
+      Old counter         approved
+
+    The old counter misjudges 1 of 4 trips.
+
+    """
+  options = "--plans plans.csv --rolling 90/180"
+  expect_plans(recorded, planned, options, CommandResult { stdout })
+}
+
+test "a trip in spring can't spoil one that's promised for summer" with scenarios {
+  recorded = """
+    visitor,date,direction
+    Emi Sato,,
+    """
+  planned = """
+    visitor,entry,exit
+    Emi Sato,2027-06-01,2027-07-30
+    Emi Sato,2027-03-01,2027-04-09
+    Emi Sato,2027-03-01,2027-03-30
+    """
+  stdout = """
+    Limits: 90 days in any 180
+
+    Emi Sato, 2027-06-01 to 2027-07-30 (60 days): approved
+      Last permitted day  2027-08-29 (90 days)
+      Limited by          90 days in any 180
+      Earliest entry      2027-06-01
+      Count on entry day  1 of 90 days in any 180
+      Old counter         approved
+
+    Emi Sato, 2027-03-01 to 2027-04-09 (40 days): refused
+      Last permitted day  2027-03-30 (30 days)
+      Limited by          the trip from 2027-06-01 to 2027-07-30
+      Earliest entry      2027-10-29
+      Count on entry day  1 of 90 days in any 180
+      Old counter         approved
+      MISJUDGED           the old counter approves a stay that breaks a limit
+
+    Emi Sato, 2027-03-01 to 2027-03-30 (30 days): approved
+      Last permitted day  2027-03-30 (30 days)
+      Limited by          the trip from 2027-06-01 to 2027-07-30
+      Earliest entry      2027-03-01
+      Count on entry day  1 of 90 days in any 180
+      Old counter         approved
+
+    The old counter misjudges 1 of 3 trips.
+
+    """
+  options = "--plans plans.csv --rolling 90/180"
+  expect_plans(recorded, planned, options, CommandResult { stdout })
+}
+
+test "trips may share a day, but not overlap" with scenarios {
+  recorded = """
+    visitor,date,direction
+    Chidi Eze,,
+    """
+  planned = """
+    visitor,entry,exit
+    Chidi Eze,2027-03-10,2027-03-19
+    Chidi Eze,2027-03-01,2027-03-10
+    Chidi Eze,2027-03-15,2027-03-16
+    Chidi Eze,2027-03-19,2027-03-20
+    """
+  stdout = """
+    Limits: 10 days per visit; 20 days per calendar year
+
+    Chidi Eze, 2027-03-10 to 2027-03-19 (10 days): approved
+      Last permitted day  2027-03-19 (10 days)
+      Limited by          10 days per visit
+      Earliest entry      2027-03-10
+      Count on entry day  1 of 10 days per visit; 1 of 20 days per calendar year
+      Old counter         approved
+
+    Chidi Eze, 2027-03-01 to 2027-03-10 (10 days): approved
+      Last permitted day  2027-03-10 (10 days)
+      Limited by          10 days per visit; the trip from 2027-03-10 to 2027-03-19
+      Earliest entry      2027-03-01
+      Count on entry day  1 of 10 days per visit; 1 of 20 days per calendar year
+      Old counter         approved
+
+    Chidi Eze, 2027-03-15 to 2027-03-16 (2 days): refused
+      Last permitted day  none
+      Limited by          the trip from 2027-03-10 to 2027-03-19
+      Earliest entry      2027-03-19
+      Count on entry day  1 of 10 days per visit; 15 of 20 days per calendar year
+      Old counter         approved
+      MISJUDGED           the old counter approves a stay that overlaps another
+
+    Chidi Eze, 2027-03-19 to 2027-03-20 (2 days): approved
+      Last permitted day  2027-03-20 (2 days)
+      Limited by          20 days per calendar year
+      Earliest entry      2027-03-19
+      Count on entry day  1 of 10 days per visit; 19 of 20 days per calendar year
+      Old counter         approved
+
+    The old counter misjudges 1 of 4 trips.
+
+    """
+  options = "--plans plans.csv --per-visit 10 --yearly 20"
+  expect_plans(recorded, planned, options, CommandResult { stdout })
+}
+
+test "a trip is undecided by the records and its own entry, and the plans may come from standard input"
+    with scenarios {
+  recorded = """
+    visitor,date,direction
+    Dana Novak,2026-03-09,entry
+    Ana Ruiz,2027-02-01,entry
+    Ana Ruiz,2027-02-10,exit
+    """
+  planned = """
+    exit,reference,visitor,entry
+    2027-03-05,A17,DANA  NOVAK,2027-03-01
+    2027-02-20,A18,ana ruiz,2027-02-01
+    2027-03-20,A19,Ana Ruiz,2027-03-01
+    """
+  stdout = """
+    Limits: 30 days per calendar year
+
+    Dana Novak, 2027-03-01 to 2027-03-05 (5 days): undecided
+      To resolve   the entry on 2026-03-09 has no exit record
+      Old counter  approved
+      MISJUDGED    the old counter gives a verdict though a record is missing
+
+    Ana Ruiz, 2027-02-01 to 2027-02-20 (20 days): undecided
+      To resolve    the records run to 2027-02-10, after the planned entry
+      Days in 2027  old 10, new 10
+      Old counter   approved
+
+    Ana Ruiz, 2027-03-01 to 2027-03-20 (20 days): approved
+      Last permitted day  2027-03-20 (20 days)
+      Limited by          30 days per calendar year
+      Earliest entry      2027-03-01
+      Count on entry day  11 of 30 days per calendar year
+      Days in 2027        old 10, new 10
+      Old counter         approved
+
+    The old counter misjudges 1 of 3 trips.
+
+    """
+  options = "--plans - --yearly 30"
+  expect_plans(recorded, planned, options, CommandResult { stdout })
+}
+
+test "a trip that --misjudged hides still counts" with scenarios {
+  recorded = """
+    visitor,date,direction
+    Bo Lindqvist,2027-01-04,entry
+    Bo Lindqvist,2027-01-13,exit
+    Emi Sato,,
+    """
+  planned = """
+    visitor,entry,exit
+    Bo Lindqvist,2027-12-22,2028-01-10
+    Emi Sato,2027-05-01,2027-05-31
+    Bo Lindqvist,2027-08-01,2027-08-15
+    """
+  stdout = """
+    Limits: 30 days per calendar year
+
+    Bo Lindqvist, 2027-08-01 to 2027-08-15 (15 days): refused
+      Last permitted day  2027-08-10 (10 days)
+      Limited by          the trip from 2027-12-22 to 2028-01-10
+      Earliest entry      2028-01-10
+      Count on entry day  11 of 30 days per calendar year
+      Days in 2027        old 10, new 10
+      Old counter         approved
+      MISJUDGED           the old counter approves a stay that breaks a limit
+
+    The old counter misjudges 1 of 2 trips.
+
+    """
+  options = "--plans plans.csv --yearly 30 --visitor 'bo lindqvist' --misjudged"
+  expect_plans(recorded, planned, options, CommandResult { stdout })
+}
+
+const emi = "visitor,date,direction\nEmi Sato,,\n"
+const one_trip = "visitor,entry,exit\nEmi Sato,2027-03-01,2027-03-10\n"
+const plan_options = "--plans plans.csv --rolling 90/180"
+
+test "plans that can't be read give no answers, and the file and the line are named"
+    with scenarios {
+  unknown_name = "{one_trip}Emi Satoh,2027-04-01,2027-04-10\n"
+  (planned, message) = each(
+    (unknown_name, "line 3: the records have no visitor of that name"),
+    (
+      "visitor,entry,exit\nEmi Sato,2027-03-10,2027-03-09\n",
+      "line 2: the exit is before the entry",
+    ),
+    ("{one_trip}\"Emi Sato,2027-04-01,2027-04-10", "a quote isn't closed, on line 3"),
+  )
+  (file, name) = each(("plans.csv", "plans.csv"), ("-", "standard input"))
+  options = "--plans {file} --rolling 90/180 {each("", "--visitor 'Emi Sato'")}"
+  expect_plans(emi, planned, options, refusal(1, "{name}: {message}"))
+}
+
+test "plans that are missing or aren't UTF-8 give no answers" with scenarios {
+  with_tool(() => {
+    expect run_command("in --plans x --yearly 9") == refusal(1, "\"x\": no such file or folder")
+    scenarios.write_file("latin1", concat([one_trip, "Zo", [0xeb], ",2027-03-01,2027-03-10\n"]))
+    expect run_command("in --plans latin1 --yearly 9")
+      == refusal(1, "latin1: line 3: the row isn't UTF-8")
+  })
+}
+
+test "--plans takes the place of --entry and --days" with scenarios {
+  (options, message) = each(
+    ("{plan_options} --days 10", "--plans can't be given with --entry or --days"),
+    ("{plan_options} --entry 2027-03-01", "--plans can't be given with --entry or --days"),
+    ("{plan_options} --plans plans.csv", "--plans was given twice"),
+    ("--plans plans.csv", "give at least one of --per-visit, --yearly and --rolling"),
+    ("--days 10 --yearly 9", "--entry is needed (see --help)"),
+    ("--entry 2027-03-01 --yearly 9", "--days is needed (see --help)"),
+  )
+  expect_plans(emi, one_trip, options, refusal(2, message))
+}
+
+test "either file may be standard input, but not both" with scenarios {
+  with_tool(() => {
+    scenarios.write_file("plans.csv", one_trip)
+    expect run_command("- {plan_options}", input: emi).stdout.ends_with("0 of 1 trip.\n")
+    expect run_command("- --plans - --yearly 9", input: emi)
+      == refusal(2, "the records and --plans can't both be -")
+  })
+}
+
+test "--visitor may have no rows, but has to be in the records" with scenarios {
+  (name, expected) = each(
+    (
+      "Bo",
+      CommandResult {
+        stdout: "Limits: 90 days in any 180\n\nThe old counter misjudges 0 of 0 trips.\n",
+      },
+    ),
+    ("Bob", refusal(2, "the records have no visitor named Bob")),
+  )
+  expect_plans("{emi}Bo,,\n", one_trip, "{plan_options} --visitor {name}", expected)
+}
+
+test "a pairing that loses a trip gives no answers for the plans" with scenarios {
+  OldCounter.pair.answer_next([])
+  expected = refusal(4, "the old module's pairing doesn't match the records of Emi Sato")
+  expect_plans("{emi}Emi Sato,2026-01-01,entry\n", one_trip, plan_options, expected)
+}

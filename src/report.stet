@@ -3,19 +3,32 @@ import printf
 import unicode
 import ./answer { Decision, Question }
 import ./calendar { Day, date }
+import ./history { Trip }
 import ./limit { Limit }
 import ./pairing { Gap }
 import ./review { Review, YearCount }
 
 pub fn heading(question: Question) -> Text {
   planned = question.planned
-  "Planned stay: {days(planned.length())}, {date(planned.entry)} to {date(planned.exit)}\n"
-    + "Limits: {describe_limits(question.limits)}\n"
+  "Planned stay: {days(planned.length())}, {describe_trip(planned)}\n"
+    + limits_line(question.limits)
+}
+
+pub fn limits_line(limits: [Limit]) -> Text {
+  "Limits: {limits.map(one => describe_limit(one)).join("; ")}\n"
 }
 
 pub fn visitor(name: Str, found: Review, question: Question) -> Text {
+  block(name, found, question.planned.entry)
+}
+
+pub fn planned_trip(name: Str, found: Review, planned: Trip) -> Text {
+  block("{name}, {describe_trip(planned)} ({days(planned.length())})", found, planned.entry)
+}
+
+fn block(title: Str, found: Review, entry: Day) -> Text {
   var rows: List<List<Text>> = match found.answer {
-    :decided(decision) => decision_rows(decision, question.planned.entry)
+    :decided(decision) => decision_rows(decision, entry)
     :missing_records(gaps) => gaps.map(gap => row("To resolve", describe_gap(gap)))
     :later_trip(exit) => [
       row("To resolve", "the records run to {date(exit)}, after the planned entry"),
@@ -26,7 +39,7 @@ pub fn visitor(name: Str, found: Review, question: Question) -> Text {
   rows.push(row("Old counter", found.old_verdict().name))
   if found.is_misjudged() { rows.push(row("MISJUDGED", describe_faults(found))) }
 
-  var text = "{printf.replace_control_chars(name)}: {found.answer.verdict().name}\n"
+  var text = "{printf.replace_control_chars(title)}: {found.answer.verdict().name}\n"
   for line in unicode.format_table(rows, []).lines() { text.add("  {line}\n") }
   text
 }
@@ -35,13 +48,17 @@ pub fn summary(misjudged: Int, total: Int) -> Text {
   "The old counter misjudges {misjudged.with_commas()} of {total.with_noun("history", "histories")}.\n"
 }
 
+pub fn trips_summary(misjudged: Int, total: Int) -> Text {
+  "The old counter misjudges {misjudged.with_commas()} of {total.with_noun("trip")}.\n"
+}
+
 fn row(label: Str, value: Str) -> List<Text> { [label, value] }
 
 fn days(count: Int) -> Text { count.with_noun("day") }
 
 fn decision_rows(decision: Decision, entry: Day) -> List<List<Text>> {
   var causes = decision.ended_by.map(one => describe_limit(one))
-    + decision.would_spoil.map(other => "the trip from {date(other.entry)} to {date(other.exit)}")
+    + decision.would_spoil.map(other => "the trip from {describe_trip(other)}")
   if causes.is_empty() { causes.push("the end of the calendar") }
 
   last = if decision.last_permitted_day is some(day) {
@@ -71,7 +88,7 @@ fn year_row(count: YearCount) -> List<Text> {
   row("Days in {count.year}", "old {count.old_days}, new {new_days}")
 }
 
-fn describe_limits(limits: [Limit]) -> Text { limits.map(one => describe_limit(one)).join("; ") }
+fn describe_trip(trip: Trip) -> Text { "{date(trip.entry)} to {date(trip.exit)}" }
 
 fn describe_limit(one: Limit) -> Text {
   match one {
