@@ -179,6 +179,14 @@ fn option_for(one: Limit) -> Text {
   }
 }
 
+fn limits_of(per_visit: UpToTwo, yearly: UpToTwo, windows: UpToTwo) -> List<Limit> {
+  var limits = per_visit.map(days => Limit.per_visit(days + 2))
+    + yearly.map(days => Limit.yearly(2 * days + 1))
+    + windows.map(days => rolling(days + 3, 2 * days + 8))
+  if limits.is_empty() { limits.push(:yearly(12)) }
+  limits
+}
+
 test "the whole report matches a slow model" (
   travelers: [Traveler; 3],
   wait: Few,
@@ -188,10 +196,7 @@ test "the whole report matches a slow model" (
   windows: UpToTwo,
   only_misjudged: Bool,
 ) with scenarios {
-  var limits = per_visit.map(days => Limit.per_visit(days + 2))
-    + yearly.map(days => Limit.yearly(2 * days + 1))
-    + windows.map(days => rolling(days + 3, 2 * days + 8))
-  if limits.is_empty() { limits.push(:yearly(12)) }
+  limits = limits_of(per_visit, yearly, windows)
 
   // This is Ana's next trip, but the others' records may run past it.
   entry = (travelers[0].crossings().last()?.date.day_number() else day("2027-12-25")) + wait
@@ -519,4 +524,45 @@ test "a pairing that loses a trip gives no answers for the plans" with scenarios
   OldCounter.pair.answer_next([])
   expected = refusal(4, "the old module's pairing doesn't match the records of Emi Sato")
   expect_plans("{emi}Emi Sato,2026-01-01,entry\n", one_trip, plan_options, expected)
+}
+
+// A row's entry is `weeks` and `days` after the day on which the records begin.
+data PlannedRow { is_for_bo: Bool, weeks: FewWeeks, days: Few, nights: FewNights }
+
+type FewWeeks = Int where 0 <= it <= 4
+type FewNights = Int where 0 <= it <= 4
+
+test "the whole report on plans matches a slow model" (
+  bo: Traveler,
+  rows: [PlannedRow; 8],
+  per_visit: UpToTwo,
+  yearly: UpToTwo,
+  windows: UpToTwo,
+  only_misjudged: Bool,
+) with scenarios {
+  limits = limits_of(per_visit, yearly, windows)
+
+  // Ana's records end before any row, so that hers are all decided.
+  travelers = [Traveler { trips: [(0, 0)], lost_record: none }, bo]
+  var planned = "visitor,entry,exit\n", approved = List.filled(2, List<Trip>()), misjudged = 0
+  var stdout = "Limits: {limits.map(one => model.describe(one)).join("; ")}\n"
+  for row in rows {
+    (at, entry) = (Int(row.is_for_bo), day("2027-12-20") + 7 * row.weeks + row.days)
+    trip = Trip { entry, exit: entry + row.nights }
+    (first, last) = (Date.from_day_number(trip.entry), Date.from_day_number(trip.exit))
+    planned.add("{names[at].lower_ascii()},{first},{last}\n")
+
+    title = "{names[at]}, {first} to {last} ({(row.nights + 1).with_noun("day")})"
+    section = model.section(title, travelers[at].crossings(), limits, trip, approved[at])
+    if section.is_approved { approved[at].push(trip) }
+    if section.is_misjudged { misjudged += 1 }
+    if section.is_misjudged or not only_misjudged { stdout.add("\n{section.text}") }
+  }
+
+  stdout.add("\nThe old counter misjudges {misjudged} of 8 trips.\n")
+
+  var options = limits.map(one => option_for(one))
+  if only_misjudged { options.push("--misjudged") }
+  command = "--plans plans.csv {options.join(" ")}"
+  expect_plans(records_of(travelers), planned, command, CommandResult { stdout })
 }

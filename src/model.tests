@@ -18,8 +18,8 @@ pub fn permits(trips: [Trip], limits: [Limit], entry: Int, length: Int) -> Bool 
     for one in limits {
       is_over = match one {
         :per_visit(days) => today - entry >= days
-        :yearly(days) => present.count(other => Date.from_day_number(other).year == year) > days
-        :rolling(rule) => present.count(other => today - other < rule.window) > rule.days
+        :yearly(days) => present.count(other => other <= today and date(other).year == year) > days
+        :rolling(rule) => present.count(other => 0 <= today - other < rule.window) > rule.days
       }
 
       if is_over { return false }
@@ -27,6 +27,23 @@ pub fn permits(trips: [Trip], limits: [Limit], entry: Int, length: Int) -> Bool 
   }
 
   true
+}
+
+fn overlap(one: Trip, other: Trip) -> Bool {
+  not (one.exit <= other.entry or other.exit <= one.entry)
+}
+
+fn length_of(trip: Trip) -> Int { trip.exit - trip.entry + 1 }
+
+// `trips` has the recorded trips and the approved ones.
+fn spoils(trips: [Trip], limits: [Limit], added: Trip, other: Trip) -> Bool {
+  overlap(added, other) or not permits(trips + [added], limits, other.entry, length_of(other))
+}
+
+fn approves(trips: [Trip], approved: [Trip], limits: [Limit], entry: Int, length: Int) -> Bool {
+  added = Trip { entry, exit: entry + length - 1 }
+  permits(trips, limits, entry, length)
+    and not approved.any(other => spoils(trips, limits, added, other))
 }
 
 // Has each day once for each trip that it's in, as the old counter does.
@@ -59,24 +76,29 @@ pub fn describe(one: Limit) -> Text {
   }
 }
 
-// For limits of a few days, waiting past the second new year gains nothing.
-fn earliest_entry(trips: [Trip], limits: [Limit], planned: Trip) -> Text {
-  last = Date { year: date(planned.entry).year + 2, month: 1, day: 1 }.day_number()
+// For limits of a few days, waiting past the second new year after every trip gains nothing.
+fn earliest_entry(trips: [Trip], approved: [Trip], limits: [Limit], planned: Trip) -> Text {
+  var latest = planned.entry
+  for other in approved { latest = max(latest, other.exit) }
+  last = Date { year: date(latest).year + 2, month: 1, day: 1 }.day_number()
   for later in planned.entry..=last {
-    if permits(trips, limits, later, planned.exit - planned.entry + 1) { return "{date(later)}" }
+    if approves(trips, approved, limits, later, length_of(planned)) { return "{date(later)}" }
   }
 
   "none for a stay this long"
 }
 
-fn decision(trips: [Trip], limits: [Limit], planned: Trip) -> List<(Text, Text)> {
+fn decision(trips: [Trip], approved: [Trip], limits: [Limit], planned: Trip) -> List<(Text, Text)> {
   entry = planned.entry
   var length = 0
-  while permits(trips, limits, entry, length + 1) { length += 1 }
+  while approves(trips, approved, limits, entry, length + 1) { length += 1 }
   last = if length == 0 { "none" } else { "{date(entry + length - 1)} ({length.with_noun("day")})" }
   broken = limits.filter(one => not permits(trips, [one], entry, length + 1))
+  spoiled = approved
+    .filter(other => spoils(trips, limits, Trip { entry, exit: entry + length }, other))
+    .map(other => "the trip from {date(other.entry)} to {date(other.exit)}")
 
-  present = Set.of(days_of(trips) + [entry]).keys()
+  present = Set.of(days_of(trips) + [entry]).keys().filter(number => number <= entry)
   counts = limits.map(one => {
     count = match one {
       :per_visit(_) => 1
@@ -89,8 +111,8 @@ fn decision(trips: [Trip], limits: [Limit], planned: Trip) -> List<(Text, Text)>
 
   [
     ("Last permitted day", last),
-    ("Limited by", broken.map(one => describe(one)).join("; ")),
-    ("Earliest entry", earliest_entry(trips, limits, planned)),
+    ("Limited by", (broken.map(one => describe(one)) + spoiled.sorted()).join("; ")),
+    ("Earliest entry", earliest_entry(trips, approved, limits, planned)),
     ("Count on entry day", counts.join("; ")),
   ]
 }
@@ -113,10 +135,16 @@ fn pair_up(crossings: [Crossing]) -> (List<Trip>, List<Text>) {
   (trips, gaps)
 }
 
-pub data Section { text: Text, is_misjudged: Bool }
+pub data Section { text: Text, is_approved: Bool, is_misjudged: Bool }
 
-// One visitor's part of the report. The crossings are in the order in which they happened.
-pub fn section(name: Str, crossings: [Crossing], limits: [Limit], planned: Trip) -> Section {
+// One block of the report. The crossings are in the order in which they happened.
+pub fn section(
+  title: Str,
+  crossings: [Crossing],
+  limits: [Limit],
+  planned: Trip,
+  approved: [Trip] = [],
+) -> Section {
   (trips, gaps) = pair_up(crossings)
   was_approved = old_approves(trips, limits, planned)
   var rows = List<(Text, Text)>(), faults = List<Text>(), verdict: Str = "undecided"
@@ -126,11 +154,16 @@ pub fn section(name: Str, crossings: [Crossing], limits: [Limit], planned: Trip)
   } else if trips.last() is some(last) and last.exit > planned.entry {
     rows.push(("To resolve", "the records run to {date(last.exit)}, after the planned entry"))
   } else {
-    is_approved = permits(trips, limits, planned.entry, planned.exit - planned.entry + 1)
+    is_approved = approves(trips + approved, approved, limits, planned.entry, length_of(planned))
     verdict = if is_approved { "approved" } else { "refused" }
-    rows = decision(trips, limits, planned)
+    rows = decision(trips + approved, approved, limits, planned)
     if is_approved and not was_approved { faults.push("refuses a stay that the limits allow") }
-    if was_approved and not is_approved { faults.push("approves a stay that breaks a limit") }
+    if was_approved and not is_approved {
+      is_overlap = approved.any(other => overlap(planned, other))
+      faults.push(
+        "approves a stay that {if is_overlap { "overlaps another" } else { "breaks a limit" }}"
+      )
+    }
   }
 
   days = days_of(trips)
@@ -150,5 +183,9 @@ pub fn section(name: Str, crossings: [Crossing], limits: [Limit], planned: Trip)
 
   width = rows.map(row => row.0.size).max() else panic("there's always a row")
   lines = rows.map(((label, value)) => "  {label.pad_end(width)}  {value}\n")
-  Section { text: "{name}: {verdict}\n{lines.join("")}", is_misjudged: not faults.is_empty() }
+  Section {
+    text: "{title}: {verdict}\n{lines.join("")}",
+    is_approved: verdict == "approved",
+    is_misjudged: not faults.is_empty(),
+  }
 }
