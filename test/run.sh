@@ -40,3 +40,37 @@ printf 'visitor,date,direction\nAna,0001-01-01,entry\nAna,9999-12-30,exit\n' > l
 grep -qF 'Last permitted day  9999-12-30 (1 day)' out
 grep -qF '3,652,058 of 3,652,058 days' out
 test "$(grep -c 'Days in' out)" = 9999
+
+"$PROGRAM" "$examples/histories.csv" --plans "$examples/plans.csv" --rolling 90/180 > out
+diff "$examples/plans_report.txt" out
+
+# 50,000 trips, five for each visitor. The fifth is a day too many for the year.
+awk 'BEGIN {
+  print "visitor,entry,exit"
+  for (month = 9; month > 0; month -= 2)
+    for (n = 0; n < 10000; n++) printf "V%d,2027-%02d-01,2027-%02d-10\n", n, month, month
+}' > plans.csv
+timeout 120 "$PROGRAM" many.csv --plans plans.csv --yearly 49 --rolling 90/180 > out
+test "$(grep -c 'days): approved' out)" = 40000
+test "$(grep -c '2027-01-10 (10 days): refused' out)" = 10000
+test "$(tail -n 1 out)" = 'The old counter misjudges 14,000 of 50,000 trips.'
+
+# 250 drivers with 200 two-day trips each, latest first. Each has days for 80 trips in a year.
+awk 'BEGIN {
+  print "visitor,entry,exit"
+  for (trip = 199; trip >= 0; trip--) {
+    month = sprintf("%d-%02d", 2027 + int(trip / 100), 1 + int(trip % 100 / 9))
+    day = 1 + 3 * (trip % 100 % 9)
+    for (n = 0; n < 250; n++) printf "V%d,%s-%02d,%s-%02d\n", n, month, day, month, day + 1
+  }
+}' > drivers.csv
+timeout 120 "$PROGRAM" many.csv --plans drivers.csv --yearly 160 --rolling 120/180 > out
+test "$(grep -c 'days): approved' out)" = 40000
+test "$(grep -c 'days): refused' out)" = 10000
+
+# Plans that span the calendar.
+printf 'visitor,date,direction\nAna,,\n' > new.csv
+printf 'visitor,entry,exit\nAna,5000-01-01,9999-12-31\nAna,0001-01-01,5000-01-01\n' > far.csv
+timeout 120 "$PROGRAM" new.csv --plans far.csv --rolling 3652058/3652425 > out
+grep -qF 'Last permitted day  4999-12-30' out
+grep -qF 'Limited by          the trip from 5000-01-01 to 9999-12-31' out
