@@ -3,7 +3,7 @@
 // Here `trips` and `known` have both the recorded trips and the approved ones.
 import ./calendar { Day, last_day }
 import ./history { History, Trip }
-import ./limit { Limit }
+import ./limit { Limit, is_satisfied }
 import ./stay { is_permitted }
 
 pub spec fn are_permitted(limits: [Limit], trips: [Trip], approved: [Trip]) -> Bool {
@@ -46,6 +46,7 @@ pub fn spoiled_trips(limits: [Limit], known: History, approved: [Trip], added: T
   claim are_spoiled_trips(result, limits, known.trips, approved, added)
 
   spoiled = approved.filter(other => spoils(limits, known, other, added))
+  prove spoiled == approved.filter(other => is_spoiled(other, limits, known.trips, added))
   spoiled.sorted_by(other => (other.entry, other.exit))
 }
 
@@ -73,6 +74,12 @@ pub fn last_permitted_day(limits: [Limit], known: History, approved: [Trip], ent
   // A longer stay spoils all that a shorter one does, so the first refused exit can be bisected.
   var low: Int = entry, high: Int = within_limits + 1
   while low < high {
+    invariant entry <= low <= high <= within_limits + 1
+    invariant low == entry
+      or is_approvable(limits, known.trips, approved, Trip { entry, exit: low - 1 })
+    invariant high > last_day
+      or not is_approvable(limits, known.trips, approved, Trip { entry, exit: high })
+
     exit = low + (high - low) / 2
     if approved.any(other => spoils(limits, known, other, Trip { entry, exit })) {
       high = exit
@@ -81,7 +88,66 @@ pub fn last_permitted_day(limits: [Limit], known: History, approved: [Trip], ent
     }
   }
 
+  prove every exit in entry..last_day + 1 {
+    is_approvable(limits, known.trips, approved, Trip { entry, exit }) == (exit < low)
+  } by {
+    shorter_stay_is_approvable(
+      limits,
+      known.trips,
+      approved,
+      Trip { entry, exit: min(exit, low) },
+      Trip { entry, exit: max(exit, low - 1) },
+    )
+  }
+
   if low == entry { none } else { low - 1 }
+}
+
+proof fn shorter_stay_is_approvable(
+  limits: [Limit],
+  trips: [Trip],
+  approved: [Trip],
+  shorter: Trip,
+  longer: Trip,
+) {
+  require shorter.entry == longer.entry, shorter.exit <= longer.exit
+  claim if is_approvable(limits, trips, approved, longer) {
+    is_approvable(limits, trips, approved, shorter)
+  }
+
+  prove every other in approved {
+    if not is_spoiled(other, limits, trips, longer) {
+      not is_spoiled(other, limits, trips, shorter)
+    }
+  } by {
+    prove every day in other.entry..other.exit + 1 {
+      every one in limits { is_satisfied(one, trips + [shorter], other.entry, day) }
+    } by {
+      prove stay.is_permitted_day(limits, trips + [longer], other.entry, day)
+      limit.shorter_trip_counts_less(one, trips, shorter, longer, other.entry, day)
+    }
+  }
+}
+
+// Approving a trip keeps every promise, including its own.
+pub proof fn approval_keeps_promises(
+  limits: [Limit],
+  trips: [Trip],
+  approved: [Trip],
+  added: Trip,
+) {
+  require is_approvable(limits, trips, approved, added)
+  claim are_permitted(limits, trips + [added], approved + [added])
+
+  prove every day in added.entry..added.exit + 1 {
+    every one in limits { is_satisfied(one, trips + [added], added.entry, day) }
+  } by {
+    prove stay.is_permitted_day(limits, trips, added.entry, day)
+    limit.count_is_unchanged(one, trips, added, added.entry, day)
+  }
+
+  prove is_permitted(limits, trips + [added], added.entry, added.exit)
+  prove are_permitted(limits, trips + [added], approved)
 }
 
 // The planned stay would be approved if it were put off until `found`, and not any sooner.
@@ -100,8 +166,20 @@ pub spec fn is_earliest_entry(
     true
   }
 
-  is_allowed and every earlier in planned.entry..(found else last_day + 1 - nights) {
-    not is_approvable(limits, trips, approved, Trip { entry: earlier, exit: earlier + nights })
+  is_allowed
+    and is_refused_until(found else last_day + 1 - nights, limits, trips, approved, planned)
+}
+
+spec fn is_refused_until(
+  until: Int,
+  limits: [Limit],
+  trips: [Trip],
+  approved: [Trip],
+  planned: Trip,
+) -> Bool {
+  nights = planned.exit - planned.entry
+  every entry in planned.entry..min(until, last_day + 1 - nights) {
+    not is_approvable(limits, trips, approved, Trip { entry, exit: entry + nights })
   }
 }
 
@@ -113,12 +191,19 @@ pub fn earliest_entry(limits: [Limit], known: History, approved: [Trip], planned
   nights = planned.exit - planned.entry
   var moved = planned
   loop {
+    invariant planned.entry <= moved.entry and moved.exit == moved.entry + nights
+    invariant is_refused_until(moved.entry, limits, known.trips, approved, planned)
+
     entry = try stay.earliest_entry(limits, known, moved)
     moved = Trip { entry, exit: entry + nights }
     spoiled = approved.first_where(other => spoils(limits, known, other, moved)) else return entry
 
     // One trip often bars many days in a row, and it's much quicker to ask about just that one.
     while spoils(limits, known, spoiled, moved) {
+      invariant planned.entry <= moved.entry and moved.exit == moved.entry + nights
+      invariant is_refused_until(moved.entry, limits, known.trips, approved, planned)
+
+      prove not is_approvable(limits, known.trips, approved, moved)
       if moved.exit == last_day { return none }
       moved = Trip { entry: moved.entry + 1, exit: moved.exit + 1 }
     }

@@ -34,6 +34,37 @@ pub proof fn days_add_up(trips: [Trip], from: Int, middle: Int, until: Int) {
     == days_present(trips, from, middle) + days_present(trips, middle, until)
 }
 
+// One more trip adds just those of its days that weren't counted already.
+pub proof fn one_more_trip(trips: [Trip], added: Trip, from: Int, until: Int) {
+  spec first = max(from, added.entry)
+  spec end = min(until, added.exit + 1)
+  claim days_present(trips + [added], from, until)
+    == days_present(trips, from, until) + max(end - first, 0) - days_present(trips, first, end)
+
+  decreases until - from
+
+  if until <= from { return }
+  one_more_trip(trips, added, from, until - 1)
+  prove was_present(trips + [added], until - 1)
+    == (was_present(trips, until - 1) or added.entry <= until - 1 <= added.exit)
+}
+
+pub proof fn longer_trip_adds_more(
+  trips: [Trip],
+  shorter: Trip,
+  longer: Trip,
+  from: Int,
+  until: Int,
+) {
+  require shorter.entry == longer.entry, shorter.exit <= longer.exit
+  claim days_present(trips + [shorter], from, until) <= days_present(trips + [longer], from, until)
+  decreases until - from
+
+  if until <= from { return }
+  longer_trip_adds_more(trips, shorter, longer, from, until - 1)
+  prove if was_present(trips + [shorter], until - 1) { was_present(trips + [longer], until - 1) }
+}
+
 // The trips lie in `first..until`. Running totals over that span make each count a subtraction.
 pub type History { pub readonly trips: List<Trip>, first: Day, totals: List<DayCount> }
   claim @totals.size >= 1
@@ -83,6 +114,7 @@ pub fn History.days_in(self, from: Int, until: Int) -> DayCount {
 pub fn History.days_added(self, added: Trip, from: Int, until: Int) -> Int {
   claim result == days_present(@trips + [added], from, until) - days_present(@trips, from, until)
 
+  proof one_more_trip(@trips, added, from, until)
   (first, end) = (max(from, added.entry), min(until, added.exit + 1))
   if first < end { end - first - @days_in(first, end) } else { 0 }
 }

@@ -102,10 +102,23 @@ pub fn Limit.survives(self, past: History, trip: Trip, added: Trip) -> Bool {
     is_satisfied(self, past.trips + [added], trip.entry, day)
   }
 
-  if trip.entry <= added.entry or added.exit + @reach() < trip.entry { return true }
+  if trip.entry <= added.entry or added.exit + @reach() < trip.entry {
+    prove every day in trip.entry..trip.exit + 1 {
+      is_satisfied(self, past.trips + [added], trip.entry, day)
+    } by {
+      count_is_unchanged(self, past.trips, added, trip.entry, day)
+    }
+
+    return true
+  }
 
   // A count grows during a trip, so the last day is the likeliest to be over.
   for day in reverse trip.entry..trip.exit + 1 {
+    invariant every later in day..trip.exit + 1 {
+      is_satisfied(self, past.trips + [added], trip.entry, later)
+    }
+
+    proof count_with_another(self, past.trips, added, trip.entry, day)
     more = past.days_added(added, @counts_from(trip.entry, day), trip.entry)
     if @count(past, trip.entry, day) + more > @allowance() { return false }
   }
@@ -120,6 +133,44 @@ fn Limit.reach(self) -> DayCount {
     :yearly(_) => 365
     :rolling(rolling) => rolling.window - 1
   }
+}
+
+// Another trip changes a count only by its days before the entry.
+proof fn count_with_another(limit: Limit, trips: [Trip], added: Trip, entry: Day, day: Day) {
+  require entry <= day
+
+  spec from = limit.counts_from(entry, day)
+  claim counted(limit, trips + [added], entry, day) - counted(limit, trips, entry, day)
+    == days_present(trips + [added], from, entry) - days_present(trips, from, entry)
+
+  split_at_entry(trips, entry, day, from, day + 1)
+  split_at_entry(trips + [added], entry, day, from, day + 1)
+}
+
+pub proof fn count_is_unchanged(limit: Limit, trips: [Trip], added: Trip, entry: Day, day: Day) {
+  require entry <= day, entry <= added.entry or added.exit + limit.reach() < entry
+  claim counted(limit, trips + [added], entry, day) == counted(limit, trips, entry, day)
+
+  count_with_another(limit, trips, added, entry, day)
+  prove limit.counts_from(entry, day) >= entry - limit.reach()
+  history.one_more_trip(trips, added, limit.counts_from(entry, day), entry)
+}
+
+pub proof fn shorter_trip_counts_less(
+  limit: Limit,
+  trips: [Trip],
+  shorter: Trip,
+  longer: Trip,
+  entry: Day,
+  day: Day,
+) {
+  require entry <= day, shorter.entry == longer.entry, shorter.exit <= longer.exit
+  claim counted(limit, trips + [shorter], entry, day)
+    <= counted(limit, trips + [longer], entry, day)
+
+  count_with_another(limit, trips, shorter, entry, day)
+  count_with_another(limit, trips, longer, entry, day)
+  history.longer_trip_adds_more(trips, shorter, longer, limit.counts_from(entry, day), entry)
 }
 
 // True if a stay this long breaks the limit whenever it begins. A stay that crosses the new year

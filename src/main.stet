@@ -142,6 +142,10 @@ fn read_visitors(file: cli.FileOrDash) -> List<Visitor> {
 }
 
 fn read_plans(file: cli.FileOrDash, visitors: [Visitor]) -> List<Plan> {
+  claim if succeeds {
+    every row in result { row.visitor < visitors.size }
+  }
+
   name = file.file()?.text() else "standard input"
   bytes = read_bytes(file)
   text = bytes.utf8() else {
@@ -227,7 +231,7 @@ fn review_all(visitors: [Visitor], question: Question, only_misjudged: Bool) -> 
 }
 
 fn review_trips(rows: [Plan], visitors: [Visitor], limits: [Limit], only_misjudged: Bool) -> Text {
-  require every row in rows { row.visitor < visitors.size }
+  proved require every row in rows { row.visitor < visitors.size }
 
   reviews = batch.judge(rows, visitors, limits) catch e { fail wrong_pairing(e.name) }
   var text = report.limits_line(limits), misjudged = 0

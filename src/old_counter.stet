@@ -17,5 +17,4 @@ pub port OldCounter {
 
   // Asks that about each stay by itself. A long history is sent to Python just once.
   approves_each(pairs: [Pair], stays: [Pair], yearly_limit: Int?) readonly -> List<Bool>
-    guarded claim result.size == stays.size
 }

@@ -25,9 +25,46 @@ data Columns { name: Size, entry: Size, exit: Size }
 
 spec fn Columns.fit(self, width: Int) -> Bool { @name < width and @entry < width and @exit < width }
 
+spec fn is_written_as(day: Day, cell: [u8]) -> Bool {
+  any date: Date { time.epoch_day(date) == day and cell == time.date_text(date) }
+}
+
+spec fn is_read_from(row: Plan, cells: [List<u8>], columns: Columns, visitors: [Visitor]) -> Bool {
+  columns.fit(cells.size)
+    and row.visitor < visitors.size
+    and (any typed: Text {
+      typed.bytes == cells[columns.name]
+        and names.key(unicode.trim(typed)) == names.key(visitors[row.visitor].name)
+    })
+    and is_written_as(row.trip.entry, cells[columns.entry].trim())
+    and is_written_as(row.trip.exit, cells[columns.exit].trim())
+}
+
+spec fn are_read_from(
+  rows: [Plan],
+  lines: [List<List<u8>>],
+  columns: Columns,
+  visitors: [Visitor],
+) -> Bool {
+  rows.size == lines.size
+    and every at, row in rows { is_read_from(row, lines[at], columns, visitors) }
+}
+
 // Returns the rows in the file's order.
 pub fn parse(text: Str, visitors: [Visitor]) -> List<Plan> {
+  // The rows are all the lines below the header, each once and in order.
+  claim if succeeds {
+    last read_rows(_, columns, _) returned _
+      and lines_of(text).size > 0
+      and are_read_from(result, lines_of(text)[1..], columns, visitors)
+  }
+
+  claim if succeeds {
+    every row in result { row.visitor < visitors.size }
+  }
+
   var reader = csv.named_reader(text, ',')
+  proof csv.table_splits_at_first_record(reader.names, csv.without_bom(text, true), ',')
   if hides_a_trip(reader.names.join(",")) { fail InvalidRow { line: 1, problem: :hidden_trip } }
   reader.rename_columns(name => name.trim().lower_ascii())
   columns = Columns {
@@ -40,11 +77,18 @@ pub fn parse(text: Str, visitors: [Visitor]) -> List<Plan> {
 }
 
 fn read_rows(edit reader: csv.Reader, columns: Columns, visitors: [Visitor]) -> List<Plan> {
-  proved require columns.fit(reader.names.size)
+  proved require columns.fit(reader.names.size),
+    not reader.is_exact(),
+    reader.separator_byte() == ','
+  spec lines = csv.table_of(old reader.remaining(), ',')
+  claim if succeeds { are_read_from(result, lines, columns, visitors) }
 
   positions = positions_by_key(visitors)
   var rows = List<Plan>()
   while reader.next() {
+    invariant csv.table_of(reader.remaining(), ',') == lines[rows.size..]
+    invariant are_read_from(rows, lines[..rows.size], columns, visitors)
+
     row = parse_row(reader.row, columns, positions) catch problem {
       fail InvalidRow { line: reader.line, problem }
     }
@@ -56,6 +100,8 @@ fn read_rows(edit reader: csv.Reader, columns: Columns, visitors: [Visitor]) -> 
 }
 
 fn positions_by_key(visitors: [Visitor]) -> Map<Text, Size> {
+  claim every key, at in result { at < visitors.size and key == names.key(visitors[at].name) }
+
   var positions = Map<Text, Size>()
   for at, visitor in visitors { positions[names.key(visitor.name)] = at }
   positions
@@ -63,6 +109,11 @@ fn positions_by_key(visitors: [Visitor]) -> Map<Text, Size> {
 
 fn parse_row(cells: [Text], columns: Columns, positions: Map<Text, Size>) -> Plan {
   proved require columns.fit(cells.size)
+  claim if succeeds {
+    positions.get(names.key(unicode.trim(cells[columns.name]))) == result.visitor
+      and is_written_as(result.trip.entry, cells[columns.entry].bytes.trim())
+      and is_written_as(result.trip.exit, cells[columns.exit].bytes.trim())
+  }
 
   if cells.any(cell => hides_a_trip(cell)) { fail Problem.hidden_trip }
   key = names.key(unicode.trim(cells[columns.name]))
@@ -73,6 +124,8 @@ fn parse_row(cells: [Text], columns: Columns, positions: Map<Text, Size>) -> Pla
 }
 
 fn parse_day(cell: Str) -> Day {
+  claim if succeeds { is_written_as(result, cell) }
+
   date = Date.read(cell) else fail Problem.bad_date
   if not records.is_real_date(date) { fail Problem.bad_date }
   date.day_number()
