@@ -59,6 +59,11 @@ pub proof fn split_at_entry(trips: [Trip], entry: Int, exit: Int, from: Int, unt
     == days_present(trips, from, min(entry, until)) + max(until - max(from, entry), 0)
 }
 
+pub proof fn stay_is_counted_already(trips: [Trip], entry: Int, exit: Int, from: Int, until: Int) {
+  require every day in entry..exit + 1 { was_present(trips, day) }
+  claim days_with_stay(trips, entry, exit, from, until) == days_present(trips, from, until)
+}
+
 pub fn Limit.allowance(self) -> DayCount {
   match self {
     :per_visit(days) => days

@@ -233,9 +233,33 @@ fn review_all(visitors: [Visitor], question: Question, only_misjudged: Bool) -> 
 fn review_trips(rows: [Plan], visitors: [Visitor], limits: [Limit], only_misjudged: Bool) -> Text {
   proved require every row in rows { row.visitor < visitors.size }
 
+  claim before batch.judge(given, among, under) {
+    given == rows and among == visitors and under == limits
+  }
+
+  // Each answer is shown with its own row's name and dates.
+  claim before report.planned_trip(name, found, planned) {
+    last batch.judge returned reviews and any at, row in rows {
+      reviews.get(at) == found and planned == row.trip and name == visitors[row.visitor].name
+    }
+  }
+
+  // The summary counts every row, and --misjudged hides none of the misjudged ones.
+  claim before report.trips_summary(misjudged, total) {
+    last batch.judge returned reviews
+      and misjudged == reviews.count(found => found.is_misjudged())
+      and total == rows.size
+      and report.planned_trip.calls.size == if only_misjudged { misjudged } else { total }
+  }
+
+  claim before report.planned_trip(_, found, _) { found.is_misjudged() or not only_misjudged }
+
   reviews = batch.judge(rows, visitors, limits) catch e { fail wrong_pairing(e.name) }
   var text = report.limits_line(limits), misjudged = 0
   for at, row in rows {
+    invariant misjudged == reviews[..at].count(found => found.is_misjudged())
+    invariant report.planned_trip.calls.size == if only_misjudged { misjudged } else { at }
+
     found = reviews[at]
     if found.is_misjudged() { misjudged += 1 } else if only_misjudged { continue }
     text.add("\n{report.planned_trip(visitors[row.visitor].name, found, row.trip)}")

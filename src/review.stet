@@ -1,12 +1,12 @@
 // Puts one visitor's records through both counters, and finds where the old one goes wrong.
-part several_trips
+part several_trips, all_trips_taken
 
 import time { Year }
 import ./answer { Answer, Question, Verdict }
-import ./calendar
+import ./calendar { Day }
 import ./clash
-import ./history { Trip, days_present_in_year }
-import ./limit { Limit }
+import ./history { History, Trip, days_present, days_present_in_year, was_present }
+import ./limit { Limit, Rolling, YearlyDays }
 import ./old_counter { Crossing, OldCounter, Pair }
 import ./pairing { Paired }
 

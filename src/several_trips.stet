@@ -51,12 +51,60 @@ pub spec fn are_judged(
     and every at, found in reviews { is_judged(found, crossings, limits, trips[..at], trips[at]) }
 }
 
+// The years' counts are right, and the row is marked as misjudged exactly when the counters differ.
+spec fn is_compared(
+  found: Review,
+  old_days: Map<Year, Int>,
+  limits: [Limit],
+  above: [Trip],
+  planned: Trip,
+) -> Bool {
+  opaque
+
+  approved = approved_among(found.paired, limits, above)
+  question = Question { limits, planned }
+  has_right_years(found.years, found.paired, old_days)
+    and found.is_misjudged()
+      == counters_differ(found.paired, question, approved, old_days, found.old_approves)
+}
+
 pub fn of_trips(crossings: [Crossing], limits: [Limit], trips: [Trip]) -> List<Review> {
   claim if succeeds { are_judged(result, crossings, limits, trips) }
 
+  // It fails only if the old module's pairs are wrong, and then it always does.
+  claim last OldCounter.pair returned pairs
+    and succeeds == pairing.is_faithful(pairs, pairing.in_order(crossings))
+
+  // The old counter is asked about this visitor's records, each trip and the lowest yearly limit.
+  claim before OldCounter.pair(given) { given == crossings }
+  claim before OldCounter.days_by_year(given) {
+    last OldCounter.pair returned pairs and given == pairs
+  }
+
+  claim before OldCounter.approves_each(given, stays, yearly_limit) {
+    (last OldCounter.pair returned pairs and given == pairs)
+      and is_lowest_yearly(yearly_limit, limits)
+      and stays.size == trips.size
+      and every at, asked in stays {
+        (asked.entry is some(entry) and time.epoch_day(entry) == trips[at].entry)
+          and (asked.exit is some(exit) and time.epoch_day(exit) == trips[at].exit)
+      }
+  }
+
+  claim if succeeds {
+    last OldCounter.approves_each returned approvals
+      and every at, found in result { approvals.get(at) == found.old_approves }
+  }
+
+  claim if succeeds {
+    last OldCounter.days_by_year returned old_days
+      and every at, found in result { is_compared(found, old_days, limits, trips[..at], trips[at]) }
+  }
+
   pairs = OldCounter.pair(crossings)
   paired = pairing.check(crossings, pairs)
-  years = count_years(paired, OldCounter.days_by_year(pairs))
+  old_days = OldCounter.days_by_year(pairs)
+  years = count_years(paired, old_days)
   stays =
     trips.map(trip => Pair { entry: calendar.date(trip.entry), exit: calendar.date(trip.exit) })
   old_verdicts = OldCounter.approves_each(pairs, stays, lowest_yearly(limits))
@@ -66,6 +114,11 @@ pub fn of_trips(crossings: [Crossing], limits: [Limit], trips: [Trip]) -> List<R
     invariant approved == approved_among(paired, limits, trips[..at]) and reviews.size == at
     invariant every done, found in reviews {
       is_judged(found, crossings, limits, trips[..done], trips[done])
+    }
+
+    invariant every done, found in reviews {
+      old_verdicts.get(done) == found.old_approves
+        and is_compared(found, old_days, limits, trips[..done], trips[done])
     }
 
     proof approved_trips_can_all_be_taken(paired, limits, trips[..at])

@@ -1,0 +1,115 @@
+// The harm that judging trips together is there to prevent, stated without the day-by-day rule.
+// Once a visitor has taken all their approved trips, no window and no calendar year that one of
+// them touches holds too many days.
+part of review
+
+spec fn all_taken(past: History, limits: [Limit], trips: [Trip]) -> [Trip] {
+  past.trips + approved_among(:complete(past), limits, trips)
+}
+
+pub proof fn approved_trips_never_overlap(paired: Paired, limits: [Limit], trips: [Trip]) {
+  spec approved = approved_among(paired, limits, trips)
+  claim every at, one in approved {
+    every other in approved[..at] { one.exit <= other.entry or other.exit <= one.entry }
+  }
+
+  decreases trips.size
+
+  if not trips.is_empty() {
+    approved_trips_never_overlap(paired, limits, trips[..trips.size - 1])
+  }
+}
+
+proof fn approved_trips_follow_records(past: History, limits: [Limit], trips: [Trip]) {
+  claim every one in approved_among(:complete(past), limits, trips) {
+    every recorded in past.trips { recorded.exit <= one.entry }
+  }
+
+  decreases trips.size
+
+  if not trips.is_empty() {
+    approved_trips_follow_records(past, limits, trips[..trips.size - 1])
+  }
+}
+
+pub proof fn approved_trips_overfill_no_window(
+  past: History,
+  limits: [Limit],
+  trips: [Trip],
+  taken: Trip,
+  rolling: Rolling,
+  from: Int,
+  to: Day,
+) {
+  require approved_among(:complete(past), limits, trips).has(taken), limits.has(:rolling(rolling))
+  require taken.entry <= to < from + rolling.window
+  claim days_present(all_taken(past, limits, trips), from, to + 1) <= rolling.days
+  decreases to - taken.entry
+
+  all = all_taken(past, limits, trips)
+  if not was_present(all, to) {
+    approved_trips_overfill_no_window(past, limits, trips, taken, rolling, from, to - 1)
+  } else if from <= to {
+    day_is_within_limit(past, limits, trips, taken, :rolling(rolling), to)
+    history.days_add_up(all, to + 1 - rolling.window, from, to + 1)
+  }
+}
+
+pub proof fn approved_trips_overfill_no_year(
+  past: History,
+  limits: [Limit],
+  trips: [Trip],
+  taken: Trip,
+  days: YearlyDays,
+  from: Day,
+  to: Day,
+) {
+  require approved_among(:complete(past), limits, trips).has(taken), limits.has(:yearly(days))
+  require calendar.year_of(from) == calendar.year_of(to), from <= to, taken.entry <= to
+  claim days_present(all_taken(past, limits, trips), from, to + 1) <= days
+  decreases to - taken.entry
+
+  all = all_taken(past, limits, trips)
+  if was_present(all, to) {
+    day_is_within_limit(past, limits, trips, taken, :yearly(days), to)
+    history.days_add_up(all, calendar.new_year(to), from, to + 1)
+  } else if from < to {
+    calendar.years_are_in_order(from, to - 1)
+    calendar.years_are_in_order(to - 1, to)
+    approved_trips_overfill_no_year(past, limits, trips, taken, days, from, to - 1)
+  }
+}
+
+// From the first approved trip on, each day in the country is a day of an approved trip.
+proof fn day_is_within_limit(
+  past: History,
+  limits: [Limit],
+  trips: [Trip],
+  taken: Trip,
+  one: Limit,
+  day: Day,
+) {
+  spec all = all_taken(past, limits, trips)
+
+  require approved_among(:complete(past), limits, trips).has(taken), limits.has(one)
+  require taken.entry <= day, was_present(all, day)
+
+  claim match one {
+    :per_visit(_) => true
+    :yearly(days) => days_present(all, calendar.new_year(day), day + 1) <= days
+    :rolling(rolling) => days_present(all, day + 1 - rolling.window, day + 1) <= rolling.days
+  }
+
+  approved_trips_can_all_be_taken(:complete(past), limits, trips)
+  approved_trips_follow_records(past, limits, trips)
+  approved = approved_among(:complete(past), limits, trips)
+  prove any trip in approved { trip.entry <= day <= trip.exit }
+  if approved.first_where(trip => trip.entry <= day <= trip.exit) is some(trip) {
+    prove limit.is_satisfied(one, all, trip.entry, day)
+    prove every today in trip.entry..day + 1 { was_present(all, today) }
+    limit.stay_is_counted_already(all, trip.entry, day, calendar.new_year(day), day + 1)
+    if one is :rolling(rolling) {
+      limit.stay_is_counted_already(all, trip.entry, day, day + 1 - rolling.window, day + 1)
+    }
+  }
+}
