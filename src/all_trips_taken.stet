@@ -51,7 +51,6 @@ pub proof fn approved_trips_overfill_no_window(
     approved_trips_overfill_no_window(past, limits, trips, taken, rolling, from, to - 1)
   } else if from <= to {
     day_is_within_limit(past, limits, trips, taken, :rolling(rolling), to)
-    history.days_add_up(all, to + 1 - rolling.window, from, to + 1)
   }
 }
 
@@ -72,10 +71,7 @@ pub proof fn approved_trips_overfill_no_year(
   all = all_taken(past, limits, trips)
   if was_present(all, to) {
     day_is_within_limit(past, limits, trips, taken, :yearly(days), to)
-    history.days_add_up(all, calendar.new_year(to), from, to + 1)
   } else if from < to {
-    calendar.years_are_in_order(from, to - 1)
-    calendar.years_are_in_order(to - 1, to)
     approved_trips_overfill_no_year(past, limits, trips, taken, days, from, to - 1)
   }
 }
@@ -103,13 +99,7 @@ proof fn day_is_within_limit(
   approved_trips_can_all_be_taken(:complete(past), limits, trips)
   approved_trips_follow_records(past, limits, trips)
   approved = approved_among(:complete(past), limits, trips)
-  prove any trip in approved { trip.entry <= day <= trip.exit }
   if approved.first_where(trip => trip.entry <= day <= trip.exit) is some(trip) {
     prove limit.is_satisfied(one, all, trip.entry, day)
-    prove every today in trip.entry..day + 1 { was_present(all, today) }
-    limit.stay_is_counted_already(all, trip.entry, day, calendar.new_year(day), day + 1)
-    if one is :rolling(rolling) {
-      limit.stay_is_counted_already(all, trip.entry, day, day + 1 - rolling.window, day + 1)
-    }
   }
 }

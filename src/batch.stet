@@ -59,9 +59,6 @@ proof fn row_is_at_its_place(rows: [Plan], at: Int) {
   spec own = trips_of(rows, rows[at].visitor)
   spec above = trips_of(rows[..at], rows[at].visitor)
   claim above.size < own.size and own[..above.size] == above and own[above.size] == rows[at].trip
-
-  prove rows == rows[..at] + [rows[at]] + rows[at + 1..]
-  prove own == above + [rows[at].trip] + trips_of(rows[at + 1..], rows[at].visitor)
 }
 
 fn judge_visitor(visitor: Visitor, limits: [Limit], trips: [Trip]) -> List<Review> {

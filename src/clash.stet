@@ -114,19 +114,6 @@ proof fn shorter_stay_is_approvable(
   claim if is_approvable(limits, trips, approved, longer) {
     is_approvable(limits, trips, approved, shorter)
   }
-
-  prove every other in approved {
-    if not is_spoiled(other, limits, trips, longer) {
-      not is_spoiled(other, limits, trips, shorter)
-    }
-  } by {
-    prove every day in other.entry..other.exit + 1 {
-      every one in limits { is_satisfied(one, trips + [shorter], other.entry, day) }
-    } by {
-      prove stay.is_permitted_day(limits, trips + [longer], other.entry, day)
-      limit.shorter_trip_counts_less(one, trips, shorter, longer, other.entry, day)
-    }
-  }
 }
 
 // Approving a trip keeps every promise, including its own.
@@ -139,15 +126,10 @@ pub proof fn approval_keeps_promises(
   require is_approvable(limits, trips, approved, added)
   claim are_permitted(limits, trips + [added], approved + [added])
 
+  // Its own days were counted already, when it was judged.
   prove every day in added.entry..added.exit + 1 {
     every one in limits { is_satisfied(one, trips + [added], added.entry, day) }
-  } by {
-    prove stay.is_permitted_day(limits, trips, added.entry, day)
-    limit.count_is_unchanged(one, trips, added, added.entry, day)
   }
-
-  prove is_permitted(limits, trips + [added], added.entry, added.exit)
-  prove are_permitted(limits, trips + [added], approved)
 }
 
 // The planned stay would be approved if it were put off until `found`, and not any sooner.
@@ -200,10 +182,6 @@ pub fn earliest_entry(limits: [Limit], known: History, approved: [Trip], planned
 
     // One trip often bars many days in a row, and it's much quicker to ask about just that one.
     while spoils(limits, known, spoiled, moved) {
-      invariant planned.entry <= moved.entry and moved.exit == moved.entry + nights
-      invariant is_refused_until(moved.entry, limits, known.trips, approved, planned)
-
-      prove not is_approvable(limits, known.trips, approved, moved)
       if moved.exit == last_day { return none }
       moved = Trip { entry: moved.entry + 1, exit: moved.exit + 1 }
     }

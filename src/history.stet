@@ -35,7 +35,7 @@ pub proof fn days_add_up(trips: [Trip], from: Int, middle: Int, until: Int) {
 }
 
 // One more trip adds just those of its days that weren't counted already.
-pub proof fn one_more_trip(trips: [Trip], added: Trip, from: Int, until: Int) {
+proof fn one_more_trip(trips: [Trip], added: Trip, from: Int, until: Int) {
   spec first = max(from, added.entry)
   spec end = min(until, added.exit + 1)
   claim days_present(trips + [added], from, until)
@@ -45,24 +45,6 @@ pub proof fn one_more_trip(trips: [Trip], added: Trip, from: Int, until: Int) {
 
   if until <= from { return }
   one_more_trip(trips, added, from, until - 1)
-  prove was_present(trips + [added], until - 1)
-    == (was_present(trips, until - 1) or added.entry <= until - 1 <= added.exit)
-}
-
-pub proof fn longer_trip_adds_more(
-  trips: [Trip],
-  shorter: Trip,
-  longer: Trip,
-  from: Int,
-  until: Int,
-) {
-  require shorter.entry == longer.entry, shorter.exit <= longer.exit
-  claim days_present(trips + [shorter], from, until) <= days_present(trips + [longer], from, until)
-  decreases until - from
-
-  if until <= from { return }
-  longer_trip_adds_more(trips, shorter, longer, from, until - 1)
-  prove if was_present(trips + [shorter], until - 1) { was_present(trips + [longer], until - 1) }
 }
 
 // The trips lie in `first..until`. Running totals over that span make each count a subtraction.

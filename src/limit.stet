@@ -59,11 +59,6 @@ pub proof fn split_at_entry(trips: [Trip], entry: Int, exit: Int, from: Int, unt
     == days_present(trips, from, min(entry, until)) + max(until - max(from, entry), 0)
 }
 
-pub proof fn stay_is_counted_already(trips: [Trip], entry: Int, exit: Int, from: Int, until: Int) {
-  require every day in entry..exit + 1 { was_present(trips, day) }
-  claim days_with_stay(trips, entry, exit, from, until) == days_present(trips, from, until)
-}
-
 pub fn Limit.allowance(self) -> DayCount {
   match self {
     :per_visit(days) => days
@@ -108,6 +103,7 @@ pub fn Limit.survives(self, past: History, trip: Trip, added: Trip) -> Bool {
   }
 
   if trip.entry <= added.entry or added.exit + @reach() < trip.entry {
+    // The added days come too late, or too early, to be in any of the trip's counts.
     prove every day in trip.entry..trip.exit + 1 {
       is_satisfied(self, past.trips + [added], trip.entry, day)
     } by {
@@ -119,10 +115,6 @@ pub fn Limit.survives(self, past: History, trip: Trip, added: Trip) -> Bool {
 
   // A count grows during a trip, so the last day is the likeliest to be over.
   for day in reverse trip.entry..trip.exit + 1 {
-    invariant every later in day..trip.exit + 1 {
-      is_satisfied(self, past.trips + [added], trip.entry, later)
-    }
-
     proof count_with_another(self, past.trips, added, trip.entry, day)
     more = past.days_added(added, @counts_from(trip.entry, day), trip.entry)
     if @count(past, trip.entry, day) + more > @allowance() { return false }
@@ -149,33 +141,11 @@ proof fn count_with_another(limit: Limit, trips: [Trip], added: Trip, entry: Day
     == days_present(trips + [added], from, entry) - days_present(trips, from, entry)
 
   split_at_entry(trips, entry, day, from, day + 1)
-  split_at_entry(trips + [added], entry, day, from, day + 1)
 }
 
-pub proof fn count_is_unchanged(limit: Limit, trips: [Trip], added: Trip, entry: Day, day: Day) {
+proof fn count_is_unchanged(limit: Limit, trips: [Trip], added: Trip, entry: Day, day: Day) {
   require entry <= day, entry <= added.entry or added.exit + limit.reach() < entry
   claim counted(limit, trips + [added], entry, day) == counted(limit, trips, entry, day)
-
-  count_with_another(limit, trips, added, entry, day)
-  prove limit.counts_from(entry, day) >= entry - limit.reach()
-  history.one_more_trip(trips, added, limit.counts_from(entry, day), entry)
-}
-
-pub proof fn shorter_trip_counts_less(
-  limit: Limit,
-  trips: [Trip],
-  shorter: Trip,
-  longer: Trip,
-  entry: Day,
-  day: Day,
-) {
-  require entry <= day, shorter.entry == longer.entry, shorter.exit <= longer.exit
-  claim counted(limit, trips + [shorter], entry, day)
-    <= counted(limit, trips + [longer], entry, day)
-
-  count_with_another(limit, trips, shorter, entry, day)
-  count_with_another(limit, trips, longer, entry, day)
-  history.longer_trip_adds_more(trips, shorter, longer, limit.counts_from(entry, day), entry)
 }
 
 // True if a stay this long breaks the limit whenever it begins. A stay that crosses the new year

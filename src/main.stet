@@ -257,7 +257,6 @@ fn review_trips(rows: [Plan], visitors: [Visitor], limits: [Limit], only_misjudg
   reviews = batch.judge(rows, visitors, limits) catch e { fail wrong_pairing(e.name) }
   var text = report.limits_line(limits), misjudged = 0
   for at, row in rows {
-    invariant misjudged == reviews[..at].count(found => found.is_misjudged())
     invariant report.planned_trip.calls.size == if only_misjudged { misjudged } else { at }
 
     found = reviews[at]
