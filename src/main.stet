@@ -27,14 +27,14 @@ type StayLength = Int where 1 <= it <= calendar.total_days
 // Give --entry and --days, or else --plans, a CSV file with the columns visitor, entry and exit.
 data Options {
   file: cli.FileOrDash,
-  entry: Date?,                 // the planned day of entry
-  days: StayLength?,            // the planned stay's length, including the days of entry and exit
-  plans: List<cli.FileOrDash>,  // judge each visitor's own trips, together
-  per_visit: List<DayCount>,    // allow N days in one visit
-  yearly: List<YearlyDays>,     // allow N days in a calendar year
-  rolling: List<Rolling>,       // allow DAYS in any WINDOW days, as in 90/180
-  visitor: Text?,               // review only this visitor
-  misjudged: Bool,              // show only the histories or trips that the old counter misjudges
+  entry: Date?,               // the planned day of entry
+  days: StayLength?,          // the planned stay's length, including the days of entry and exit
+  plans: cli.FileOrDash?,     // judge each visitor's own trips, together
+  per_visit: List<DayCount>,  // allow N days in one visit
+  yearly: List<YearlyDays>,   // allow N days in a calendar year
+  rolling: List<Rolling>,     // allow DAYS in any WINDOW days, as in 90/180
+  visitor: Text?,             // review only this visitor
+  misjudged: Bool,            // show only the histories or trips that the old counter misjudges
 }
 
 Options is cli.Cli {
@@ -108,9 +108,21 @@ fn Options.question(self) -> Question {
   Question { limits, planned: Trip { entry, exit } }
 }
 
+// std/cli keeps the last use of a repeated option. It can refuse repeats, but only of all options,
+// and --visitor may be given twice.
+fn times_given(option: Str) -> Int {
+  var count = 0
+  for word in Env.args() {
+    if word == "--" { break }
+    if word.cut('=').0 == option { count += 1 }
+  }
+
+  count
+}
+
 fn Options.plans_file(self) -> cli.FileOrDash? {
-  file = try @plans.first()
-  if @plans.size > 1 { fail bad_usage("--plans was given twice") }
+  file = try @plans
+  if times_given("--plans") > 1 { fail bad_usage("--plans was given twice") }
   if @entry is not none or @days is not none {
     fail bad_usage("--plans can't be given with --entry or --days")
   }

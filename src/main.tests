@@ -491,11 +491,20 @@ test "--plans takes the place of --entry and --days" with scenarios {
     ("{plan_options} --days 10", "--plans can't be given with --entry or --days"),
     ("{plan_options} --entry 2027-03-01", "--plans can't be given with --entry or --days"),
     ("{plan_options} --plans plans.csv", "--plans was given twice"),
+    ("--plans=- {plan_options}", "--plans was given twice"),
     ("--plans plans.csv", "give at least one of --per-visit, --yearly and --rolling"),
     ("--days 10 --yearly 9", "--entry is needed (see --help)"),
     ("--entry 2027-03-01 --yearly 9", "--days is needed (see --help)"),
   )
   expect_plans(emi, one_trip, options, refusal(2, message))
+}
+
+test "only --plans itself counts as giving it twice" with scenarios {
+  with_tool(() => {
+    scenarios.write_file("--plans", emi)
+    options = "--visitor=--plans --visitor 'Emi Sato' --plans - --yearly 90 -- --plans"
+    expect run_command(options, input: one_trip).stdout.ends_with("0 of 1 trip.\n")
+  })
 }
 
 test "either file may be standard input, but not both" with scenarios {
