@@ -1,24 +1,27 @@
 # Notes
 
 ## Open questions
-None.
+1. Should a coming trip be answered if it's listed above the row that's under way? It stays undecided, since by rule 7 no row changes the answer to one above it.
+2. Should coming trips be answered if the row that's under way is refused? They stay undecided until a row for that entry is approved, since nobody knows when the visitor will leave. Counting too few days would break rule 2, and counting the whole refused trip would break rule 3.
 
 ## Rules that must always hold
 1. A day counts once, even when someone leaves and returns on it.
 2. An approved stay satisfies every limit on each of its days. With `--plans`, that's still so if the visitor takes all their approved trips.
 3. Nobody is given less than the limits and their approved trips allow: the day after the last permitted day would break a limit, or overlap an approved trip or push it over a limit, and so would any entry before the earliest one.
-4. A past trip with no exit record makes the answer undecided until staff resolve it.
+4. A past trip with no exit record makes the answer undecided until staff resolve it. A trip that's under way isn't a past one.
 5. No entry or exit record is lost, changed or made up, in reading the file or in pairing.
 6. A history, or a row of the plans, is reported as misjudged exactly when the old counter's days or verdict differ from the new ones. Only the days are compared if complete records run past the planned entry.
 7. Every row of the plans is judged once, and no row changes the answer to a row above it or to another visitor.
+8. Without `--today`, and for a visitor with no row under way, every answer is the same as if there were no such option.
+9. "Days left" always agrees with "Last permitted day".
 
 ## Other rules
 - Leaving and returning on one day begins a new visit, so the per-visit count starts again, while the yearly and rolling counts carry on. With only `--per-visit 45`, someone can be in the country on 89 days in a row, and then do it again.
 - A past overstay doesn't bar the next trip. Its days count like any others.
-- A record that's dated after the planned entry makes the answer undecided. The old counter's verdict isn't held against it then, though its counted days are.
+- A record that's dated after the planned entry makes the answer undecided, even the entry of a trip that's under way. The old counter's verdict isn't held against it then, though its counted days are.
 - The old counter gets the lowest of the user's yearly limits. Without one, it approves every stay.
 - Visitors go by name. A misspelling, a dropped accent ("EMILE" for "Émile"), a letter from another alphabet or another order of names makes a second visitor. Two people with one name are counted as one, unless something in the `visitor` column tells them apart.
-- An exit with no entry record also makes the answer undecided, and so does a visitor's being still in the country.
+- An exit with no entry record also makes the answer undecided, and so does a visitor's being still in the country, except for a row that's under way and the rows below an approved one.
 - While a record is missing, the new counter gives no dates and no counts, and any verdict of the old one is a misjudgment.
 - Names are one visitor's if they differ only in case, in how an accent was typed, in the kind or amount of space around their words, in invisible characters, or in the shape of an apostrophe or a hyphen. The Turkish ı and İ count as i, so "Sıla" and "Sila" are one visitor.
 - A repeated row isn't merged. It shows up as a record with no partner, unless a day trip's entry and exit are both repeated in turn. That's two trips on one day, which the old counter miscounts.
@@ -30,3 +33,4 @@ None.
 - A repeated row of the plans is another trip. It overlaps the first if that was approved, unless it's a day trip, which is approved again and counts once.
 - Of two approved trips with one entry day, "Limited by" gives the shorter first.
 - The whole plans file is checked, even the rows that `--visitor` leaves out. Plans with no rows give a report of 0 trips.
+- A row that's under way is undecided if an earlier record has no partner. It has no "Days left" then, and its own entry isn't listed as one to resolve.
