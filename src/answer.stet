@@ -12,7 +12,7 @@ pub data Question { limits: List<Limit>, planned: Trip }
 pub type Answer =
   | decided(Decision)
   | missing_records(List<Gap>)
-  | later_trip(exit: Day)  // The planned stay isn't the visitor's next trip.
+  | later_trip(last_record: Day)  // The planned stay isn't the visitor's next trip.
 
 pub data Decision {
   is_approved: Bool,
