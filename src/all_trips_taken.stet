@@ -3,12 +3,17 @@
 // them touches holds too many days.
 part of review
 
-spec fn all_taken(past: History, limits: [Limit], trips: [Trip]) -> [Trip] {
-  past.trips + approved_among(:complete(past), limits, trips)
+spec fn finished_trips(situation: Situation) -> [Trip] {
+  paired = if situation.open is some(open) { open.earlier } else { situation.paired }
+  if paired is :complete(past) { past.trips } else { [] }
 }
 
-pub proof fn approved_trips_never_overlap(paired: Paired, limits: [Limit], trips: [Trip]) {
-  spec approved = approved_among(paired, limits, trips)
+spec fn all_taken(situation: Situation, limits: [Limit], trips: [Trip]) -> [Trip] {
+  finished_trips(situation) + approved_among(situation, limits, trips)
+}
+
+pub proof fn approved_trips_never_overlap(situation: Situation, limits: [Limit], trips: [Trip]) {
+  spec approved = approved_among(situation, limits, trips)
   claim every at, one in approved {
     every other in approved[..at] { one.exit <= other.entry or other.exit <= one.entry }
   }
@@ -16,24 +21,24 @@ pub proof fn approved_trips_never_overlap(paired: Paired, limits: [Limit], trips
   decreases trips.size
 
   if not trips.is_empty() {
-    approved_trips_never_overlap(paired, limits, trips[..trips.size - 1])
+    approved_trips_never_overlap(situation, limits, trips[..trips.size - 1])
   }
 }
 
-proof fn approved_trips_follow_records(past: History, limits: [Limit], trips: [Trip]) {
-  claim every one in approved_among(:complete(past), limits, trips) {
-    every recorded in past.trips { recorded.exit <= one.entry }
+proof fn approved_trips_follow_records(situation: Situation, limits: [Limit], trips: [Trip]) {
+  claim every one in approved_among(situation, limits, trips) {
+    every recorded in finished_trips(situation) { recorded.exit <= one.entry }
   }
 
   decreases trips.size
 
   if not trips.is_empty() {
-    approved_trips_follow_records(past, limits, trips[..trips.size - 1])
+    approved_trips_follow_records(situation, limits, trips[..trips.size - 1])
   }
 }
 
 pub proof fn approved_trips_overfill_no_window(
-  past: History,
+  situation: Situation,
   limits: [Limit],
   trips: [Trip],
   taken: Trip,
@@ -41,21 +46,21 @@ pub proof fn approved_trips_overfill_no_window(
   from: Int,
   to: Day,
 ) {
-  require approved_among(:complete(past), limits, trips).has(taken), limits.has(:rolling(rolling))
+  require approved_among(situation, limits, trips).has(taken), limits.has(:rolling(rolling))
   require taken.entry <= to < from + rolling.window
-  claim days_present(all_taken(past, limits, trips), from, to + 1) <= rolling.days
+  claim days_present(all_taken(situation, limits, trips), from, to + 1) <= rolling.days
   decreases to - taken.entry
 
-  all = all_taken(past, limits, trips)
+  all = all_taken(situation, limits, trips)
   if not was_present(all, to) {
-    approved_trips_overfill_no_window(past, limits, trips, taken, rolling, from, to - 1)
+    approved_trips_overfill_no_window(situation, limits, trips, taken, rolling, from, to - 1)
   } else if from <= to {
-    day_is_within_limit(past, limits, trips, taken, :rolling(rolling), to)
+    day_is_within_limit(situation, limits, trips, taken, :rolling(rolling), to)
   }
 }
 
 pub proof fn approved_trips_overfill_no_year(
-  past: History,
+  situation: Situation,
   limits: [Limit],
   trips: [Trip],
   taken: Trip,
@@ -63,31 +68,31 @@ pub proof fn approved_trips_overfill_no_year(
   from: Day,
   to: Day,
 ) {
-  require approved_among(:complete(past), limits, trips).has(taken), limits.has(:yearly(days))
+  require approved_among(situation, limits, trips).has(taken), limits.has(:yearly(days))
   require calendar.year_of(from) == calendar.year_of(to), from <= to, taken.entry <= to
-  claim days_present(all_taken(past, limits, trips), from, to + 1) <= days
+  claim days_present(all_taken(situation, limits, trips), from, to + 1) <= days
   decreases to - taken.entry
 
-  all = all_taken(past, limits, trips)
+  all = all_taken(situation, limits, trips)
   if was_present(all, to) {
-    day_is_within_limit(past, limits, trips, taken, :yearly(days), to)
+    day_is_within_limit(situation, limits, trips, taken, :yearly(days), to)
   } else if from < to {
-    approved_trips_overfill_no_year(past, limits, trips, taken, days, from, to - 1)
+    approved_trips_overfill_no_year(situation, limits, trips, taken, days, from, to - 1)
   }
 }
 
 // From the first approved trip on, each day in the country is a day of an approved trip.
 proof fn day_is_within_limit(
-  past: History,
+  situation: Situation,
   limits: [Limit],
   trips: [Trip],
   taken: Trip,
   one: Limit,
   day: Day,
 ) {
-  spec all = all_taken(past, limits, trips)
+  spec all = all_taken(situation, limits, trips)
 
-  require approved_among(:complete(past), limits, trips).has(taken), limits.has(one)
+  require approved_among(situation, limits, trips).has(taken), limits.has(one)
   require taken.entry <= day, was_present(all, day)
 
   claim match one {
@@ -96,9 +101,9 @@ proof fn day_is_within_limit(
     :rolling(rolling) => days_present(all, day + 1 - rolling.window, day + 1) <= rolling.days
   }
 
-  approved_trips_can_all_be_taken(:complete(past), limits, trips)
-  approved_trips_follow_records(past, limits, trips)
-  approved = approved_among(:complete(past), limits, trips)
+  approved_trips_can_all_be_taken(situation, limits, trips)
+  approved_trips_follow_records(situation, limits, trips)
+  approved = approved_among(situation, limits, trips)
   if approved.first_where(trip => trip.entry <= day <= trip.exit) is some(trip) {
     prove limit.is_satisfied(one, all, trip.entry, day)
   }

@@ -1,5 +1,6 @@
 // Judges the rows of the plans. A visitor's rows are taken together, so that their records go
 // through the old module once, and only one visitor's days are in memory at a time.
+import ./calendar { Day }
 import ./history { Trip }
 import ./limit { Limit }
 import ./plans { Plan }
@@ -14,14 +15,19 @@ pub spec fn trips_of(rows: [Plan], visitor: Int) -> [Trip] {
 }
 
 // Returns a review for each row, in their order.
-pub fn judge(rows: [Plan], visitors: [Visitor], limits: [Limit]) -> List<Review> {
+pub fn judge(
+  rows: [Plan],
+  visitors: [Visitor],
+  limits: [Limit],
+  today: Day? = none,
+) -> List<Review> {
   proved require every row in rows { row.visitor < visitors.size }
 
   // No row below it, and no other visitor's, has any bearing on a row's answer.
   claim if succeeds {
     result.size == rows.size and every at, row in rows {
       above = trips_of(rows[..at], row.visitor)
-      review.is_judged(result[at], visitors[row.visitor].crossings, limits, above, row.trip)
+      review.is_judged(result[at], visitors[row.visitor].crossings, today, limits, above, row.trip)
     }
   }
 
@@ -41,10 +47,10 @@ pub fn judge(rows: [Plan], visitors: [Visitor], limits: [Limit]) -> List<Review>
   var reviews = List<List<Review>>()
   for at, visitor in visitors {
     invariant reviews.size == at and every done, own in reviews {
-      review.are_judged(own, visitors[done].crossings, limits, trips[done])
+      review.are_judged(own, visitors[done].crossings, today, limits, trips[done])
     }
 
-    reviews.push(judge_visitor(visitor, limits, trips[at]))
+    reviews.push(judge_visitor(visitor, limits, trips[at], today))
   }
 
   List.filled_by(rows.size, at => {
@@ -61,11 +67,13 @@ proof fn row_is_at_its_place(rows: [Plan], at: Int) {
   claim above.size < own.size and own[..above.size] == above and own[above.size] == rows[at].trip
 }
 
-fn judge_visitor(visitor: Visitor, limits: [Limit], trips: [Trip]) -> List<Review> {
-  claim if succeeds { review.are_judged(result, visitor.crossings, limits, trips) }
+fn judge_visitor(visitor: Visitor, limits: [Limit], trips: [Trip], today: Day?) -> List<Review> {
+  claim if succeeds {
+    review.are_judged(result, visitor.crossings, today, limits, trips)
+  }
 
   if trips.is_empty() { return [] }
-  review.of_trips(visitor.crossings, limits, trips) catch _ {
+  review.of_trips(visitor.crossings, limits, trips, today) catch _ {
     fail WrongPairing { name: visitor.name }
   }
 }

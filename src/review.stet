@@ -9,13 +9,15 @@ import ./history { History, Trip, days_present, days_present_in_year, was_presen
 import ./limit { Limit, Rolling, YearlyDays }
 import ./old_counter { Crossing, OldCounter, Pair }
 import ./pairing { Paired }
+import ./under_way { DaysLeft, Situation }
 
 // The new count is none while records are missing.
 pub data YearCount { year: Year, old_days: Int, new_days: Int? }
 
 pub data Review {
-  paired: ProofOnly<Paired>,
+  situation: ProofOnly<Situation>,
   answer: Answer,
+  days_left: DaysLeft? = none,  // for a row that's under way
   old_approves: Bool,
   years: List<YearCount>,
 }
@@ -23,15 +25,16 @@ pub data Review {
 pub fn of_visitor(crossings: [Crossing], question: Question) -> Review {
   claim if succeeds {
     result.answer.verdict()
-      == answer.right_verdict(result.paired, question.limits, [], question.planned)
+      == answer.right_verdict(result.situation.paired, question.limits, [], question.planned)
   }
 
   claim if succeeds {
-    answer.has_right_details(result.answer, result.paired, question, [])
+    answer.has_right_details(result.answer, result.situation.paired, question, [])
+      and result.days_left is none
   }
 
   claim if succeeds {
-    pairing.is_pairing_of(pairing.in_order(crossings), result.paired)
+    pairing.is_pairing_of(pairing.in_order(crossings), result.situation.paired)
   }
 
   // It fails only if the old module's pairs are wrong, and then it always does.
@@ -45,7 +48,7 @@ pub fn of_visitor(crossings: [Crossing], question: Question) -> Review {
 
   claim if succeeds {
     last OldCounter.days_by_year returned old_days
-      and has_right_years(result.years, result.paired, old_days)
+      and has_right_years(result.years, result.situation.paired, old_days)
   }
 
   // The old counter is asked about this visitor, this stay and the lowest yearly limit.
@@ -69,17 +72,17 @@ pub fn of_visitor(crossings: [Crossing], question: Question) -> Review {
   claim if succeeds {
     last OldCounter.days_by_year returned old_days
       and result.is_misjudged()
-        == counters_differ(result.paired, question, [], old_days, result.old_approves)
+        == counters_differ(result.situation.paired, question, [], old_days, result.old_approves)
   }
 
   pairs = OldCounter.pair(crossings)
-  paired = pairing.check(crossings, pairs)
+  situation = Situation(crossings, pairs, today: none)
   (entry, exit) = (calendar.date(question.planned.entry), calendar.date(question.planned.exit))
   Review {
-    answer: answer.for_visitor(paired, question),
+    answer: answer.for_visitor(situation.paired, question),
     old_approves: OldCounter.approves(pairs, entry, exit, lowest_yearly(question.limits)),
-    years: count_years(paired, OldCounter.days_by_year(pairs)),
-    paired: proof_only(paired),
+    years: count_years(situation.paired, OldCounter.days_by_year(pairs)),
+    situation: proof_only(situation),
   }
 }
 

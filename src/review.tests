@@ -1,4 +1,4 @@
-import ./samples { enters, leaves, rolling, trip }
+import ./samples { date, day, enters, leaves, rolling, trip }
 
 // Asks about ten days in February.
 fn ask(crossings: [Crossing], take limits: List<Limit>) -> Review {
@@ -99,4 +99,33 @@ test "the old counter knows nothing of the other planned trips" {
   found = of_trips([enters("2027-01-01"), leaves("2027-01-02")], [:yearly(8)], trips)[1]
   expect found.years == [YearCount { year: 2027, old_days: 2, new_days: 2 }]
   expect found.old_approves and found.is_misjudged()
+}
+
+// The visitor has been here since 20 December, and may stay 30 days in any 180.
+fn on_new_year(earlier: [Crossing], trips: [Trip]) -> List<Review> {
+  of_trips(earlier + [enters("2026-12-20")], [rolling(30, 180)], trips, day("2027-01-01"))
+}
+
+test "a coming trip is undecided until a row above it that's under way is approved" {
+  coming = trip("2027-03-01", "2027-03-05")
+  (too_long, shorter) = (trip("2026-12-20", "2027-01-31"), trip("2026-12-20", "2027-01-13"))
+  found = on_new_year([], [coming, too_long, coming, shorter, coming, shorter])
+  expect found.map(one => one.answer.verdict())
+    == [:undecided, :refused, :undecided, :approved, :approved, :refused]
+  expect found.map(one => one.days_left) == [none, :days(17), none, :days(17), none, none]
+}
+
+test "a trip that's under way doesn't excuse an older one with no exit" {
+  trips = [trip("2026-12-20", "2027-01-05"), trip("2027-03-01", "2027-03-05")]
+  (older, latest) = (date("2026-03-01"), date("2026-12-20"))
+  found = on_new_year([enters("2026-03-01")], trips)
+  expect found[0].answer == :missing_records([:no_exit(older)]) and found[0].days_left is none
+  expect found[1].answer == :missing_records([:no_exit(older), :no_exit(latest)])
+}
+
+test "the years' counts go by finished trips, and are undecided while the open entry is a gap" {
+  (current, past) = (trip("2026-12-20", "2027-01-05"), trip("2026-11-01", "2026-11-02"))
+  found = on_new_year([enters("2026-10-01"), leaves("2026-10-05")], [past, current, past])
+  expect found.map(one => one.years.map(count => count.new_days)) == [[none], [5], [5]]
+  expect found.map(one => one.is_misjudged()) == [true, false, false]
 }

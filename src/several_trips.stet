@@ -2,53 +2,62 @@
 part of review
 
 // The trips that the spec approves, when these are judged in order.
-pub spec fn approved_among(paired: Paired, limits: [Limit], trips: [Trip]) -> [Trip] {
+pub spec fn approved_among(situation: Situation, limits: [Limit], trips: [Trip]) -> [Trip] {
   planned = trips.last() else return []
-  above = approved_among(paired, limits, trips[..trips.size - 1])
-  is_approved = answer.right_verdict(paired, limits, above, planned) is :approved
+  above = approved_among(situation, limits, trips[..trips.size - 1])
+  is_approved = under_way.right_verdict(situation, limits, above, planned) is :approved
   if is_approved { above + [planned] } else { above }
 }
 
 // If a visitor takes all their approved trips, every limit is satisfied on each day of each of
 // them.
-pub proof fn approved_trips_can_all_be_taken(paired: Paired, limits: [Limit], trips: [Trip]) {
-  claim answer.can_all_be_taken(paired, limits, approved_among(paired, limits, trips))
+pub proof fn approved_trips_can_all_be_taken(situation: Situation, limits: [Limit], trips: [Trip]) {
+  claim under_way.can_all_be_taken(situation, limits, approved_among(situation, limits, trips))
   decreases trips.size
 
   planned = trips.last() else return
-  approved_trips_can_all_be_taken(paired, limits, trips[..trips.size - 1])
-  above = approved_among(paired, limits, trips[..trips.size - 1])
-  if paired is :complete(past)
-      and answer.right_verdict(paired, limits, above, planned) is :approved {
+  approved_trips_can_all_be_taken(situation, limits, trips[..trips.size - 1])
+  above = approved_among(situation, limits, trips[..trips.size - 1])
+  if under_way.records_for(situation, above, planned) is :complete(past)
+      and under_way.right_verdict(situation, limits, above, planned) is :approved {
     clash.approval_keeps_promises(limits, past.trips + above, above, planned)
     prove past.trips + above + [planned] == past.trips + (above + [planned])
   }
 }
 
-// The answer is settled by the visitor's own records and the trips that they listed above it.
+// The answer is settled by the visitor's own records, today's date and the trips that they listed
+// above it.
 pub spec fn is_judged(
   found: Review,
   crossings: [Crossing],
+  today: Day?,
   limits: [Limit],
   above: [Trip],
   planned: Trip,
 ) -> Bool {
   opaque
 
-  approved = approved_among(found.paired, limits, above)
-  pairing.is_pairing_of(pairing.in_order(crossings), found.paired)
-    and found.answer.verdict() == answer.right_verdict(found.paired, limits, approved, planned)
-    and answer.has_right_details(found.answer, found.paired, Question { limits, planned }, approved)
+  approved = approved_among(found.situation, limits, above)
+  question = Question { limits, planned }
+  under_way.is_situation_of(pairing.in_order(crossings), today, found.situation)
+    and found.answer.verdict()
+      == under_way.right_verdict(found.situation, limits, approved, planned)
+    and under_way.has_right_details(found.answer, found.situation, question, approved)
+    and under_way.has_right_days_left(
+      found.days_left, found.answer, found.situation, approved, planned,
+    )
 }
 
 pub spec fn are_judged(
   reviews: [Review],
   crossings: [Crossing],
+  today: Day?,
   limits: [Limit],
   trips: [Trip],
 ) -> Bool {
-  reviews.size == trips.size
-    and every at, found in reviews { is_judged(found, crossings, limits, trips[..at], trips[at]) }
+  reviews.size == trips.size and every at, found in reviews {
+    is_judged(found, crossings, today, limits, trips[..at], trips[at])
+  }
 }
 
 // The years' counts are right, and the row is marked as misjudged exactly when the counters differ.
@@ -61,15 +70,24 @@ spec fn is_compared(
 ) -> Bool {
   opaque
 
-  approved = approved_among(found.paired, limits, above)
-  question = Question { limits, planned }
-  has_right_years(found.years, found.paired, old_days)
-    and found.is_misjudged()
-      == counters_differ(found.paired, question, approved, old_days, found.old_approves)
+  approved = approved_among(found.situation, limits, above)
+  paired = under_way.records_for(found.situation, approved, planned)
+  differ = if under_way.is_too_early(found.situation, approved, planned) {
+    paired is :complete(past) and is_miscount(past.trips, old_days)
+  } else {
+    counters_differ(paired, Question { limits, planned }, approved, old_days, found.old_approves)
+  }
+
+  has_right_years(found.years, paired, old_days) and found.is_misjudged() == differ
 }
 
-pub fn of_trips(crossings: [Crossing], limits: [Limit], trips: [Trip]) -> List<Review> {
-  claim if succeeds { are_judged(result, crossings, limits, trips) }
+pub fn of_trips(
+  crossings: [Crossing],
+  limits: [Limit],
+  trips: [Trip],
+  today: Day? = none,
+) -> List<Review> {
+  claim if succeeds { are_judged(result, crossings, today, limits, trips) }
 
   // It fails only if the old module's pairs are wrong, and then it always does.
   claim last OldCounter.pair returned pairs
@@ -102,18 +120,24 @@ pub fn of_trips(crossings: [Crossing], limits: [Limit], trips: [Trip]) -> List<R
   }
 
   pairs = OldCounter.pair(crossings)
-  paired = pairing.check(crossings, pairs)
+  situation = Situation(crossings, pairs, today)
   old_days = OldCounter.days_by_year(pairs)
-  years = count_years(paired, old_days)
+  years = count_years(situation.paired, old_days)
+  earlier_years = if situation.open is some(open) {
+    count_years(open.earlier, old_days)
+  } else {
+    []
+  }
+
   stays =
     trips.map(trip => Pair { entry: calendar.date(trip.entry), exit: calendar.date(trip.exit) })
   old_verdicts = OldCounter.approves_each(pairs, stays, lowest_yearly(limits))
 
   var reviews = List<Review>(), approved = List<Trip>()
   for at, planned in trips {
-    invariant approved == approved_among(paired, limits, trips[..at]) and reviews.size == at
+    invariant approved == approved_among(situation, limits, trips[..at]) and reviews.size == at
     invariant every done, found in reviews {
-      is_judged(found, crossings, limits, trips[..done], trips[done])
+      is_judged(found, crossings, today, limits, trips[..done], trips[done])
     }
 
     invariant every done, found in reviews {
@@ -121,16 +145,19 @@ pub fn of_trips(crossings: [Crossing], limits: [Limit], trips: [Trip]) -> List<R
         and is_compared(found, old_days, limits, trips[..done], trips[done])
     }
 
-    proof approved_trips_can_all_be_taken(paired, limits, trips[..at])
+    proof approved_trips_can_all_be_taken(situation, limits, trips[..at])
     prove trips[..at + 1][..at] == trips[..at]
-    found = answer.for_visitor(paired, Question { limits: copy limits, planned }, approved)
-    if found.verdict() is :approved { approved.push(planned) }
+    found = situation.judge(Question { limits: copy limits, planned }, approved)
+    is_approved = found.verdict() is :approved
     reviews.push(Review {
-      paired: proof_only(paired),
+      situation: proof_only(situation),
+      days_left: situation.days_left(found, approved, planned),
       answer: found,
       old_approves: old_verdicts.get(at) else panic("Python gives a verdict for each stay"),
-      years,
+      years: if situation.explained(approved, planned) is none { years } else { earlier_years },
     })
+
+    if is_approved { approved.push(planned) }
   }
 
   reviews
