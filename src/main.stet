@@ -1,5 +1,5 @@
 // days-left RECORDS --entry DATE --days N LIMIT...
-// days-left RECORDS --plans FILE LIMIT...
+// days-left RECORDS --plans FILE [--today DATE] LIMIT...
 //
 // Reads the options and the records, and prints a review of each visitor or each planned trip.
 must only panic explicitly
@@ -11,7 +11,7 @@ import system
 import time { Date }
 import ./answer { Question }
 import ./batch
-import ./calendar { DayCount }
+import ./calendar { Day, DayCount }
 import ./history { Trip }
 import ./limit { Limit, Rolling, YearlyDays }
 import ./plans { Plan }
@@ -30,6 +30,7 @@ data Options {
   entry: Date?,               // the planned day of entry
   days: StayLength?,          // the planned stay's length, including the days of entry and exit
   plans: cli.FileOrDash?,     // judge each visitor's own trips, together
+  today: Date?,               // with --plans, say how many days are left on trips under way
   per_visit: List<DayCount>,  // allow N days in one visit
   yearly: List<YearlyDays>,   // allow N days in a calendar year
   rolling: List<Rolling>,     // allow DAYS in any WINDOW days, as in 90/180
@@ -41,6 +42,7 @@ Options is cli.Cli {
   file as "RECORDS",
   entry as "--entry DATE",
   plans as "--plans FILE",
+  today as "--today DATE",
   rolling as "--rolling DAYS/WINDOW",
   visitor as "--visitor NAME"
 }
@@ -132,6 +134,14 @@ fn Options.plans_file(self) -> cli.FileOrDash? {
   }
 
   file
+}
+
+fn Options.current_day(self) -> Day? {
+  date = try @today
+  if times_given("--today") > 1 { fail bad_usage("--today was given twice") }
+  if @plans is none { fail bad_usage("--today can only be given with --plans") }
+  if not records.is_real_date(date) { fail bad_usage("--today must lie in the years 1 to 9999") }
+  date.day_number()
 }
 
 fn read_bytes(file: cli.FileOrDash) -> List<u8> {
@@ -242,11 +252,17 @@ fn review_all(visitors: [Visitor], question: Question, only_misjudged: Bool) -> 
   text + "\n" + report.summary(misjudged, visitors.size)
 }
 
-fn review_trips(rows: [Plan], visitors: [Visitor], limits: [Limit], only_misjudged: Bool) -> Text {
+fn review_trips(
+  rows: [Plan],
+  visitors: [Visitor],
+  limits: [Limit],
+  today: Day?,
+  only_misjudged: Bool,
+) -> Text {
   proved require every row in rows { row.visitor < visitors.size }
 
-  claim before batch.judge(given, among, under) {
-    given == rows and among == visitors and under == limits
+  claim before batch.judge(given, among, under, on) {
+    given == rows and among == visitors and under == limits and on == today
   }
 
   // Each answer is shown with its own row's name and dates.
@@ -266,7 +282,7 @@ fn review_trips(rows: [Plan], visitors: [Visitor], limits: [Limit], only_misjudg
 
   claim before report.planned_trip(_, found, _) { found.is_misjudged() or not only_misjudged }
 
-  reviews = batch.judge(rows, visitors, limits) catch e { fail wrong_pairing(e.name) }
+  reviews = batch.judge(rows, visitors, limits, today) catch e { fail wrong_pairing(e.name) }
   var text = report.limits_line(limits), misjudged = 0
   for at, row in rows {
     invariant report.planned_trip.calls.size == if only_misjudged { misjudged } else { at }
@@ -279,7 +295,7 @@ fn review_trips(rows: [Plan], visitors: [Visitor], limits: [Limit], only_misjudg
   text + "\n" + report.trips_summary(misjudged, rows.size)
 }
 
-fn review_plans(options: Options, file: cli.FileOrDash) -> Text {
+fn review_plans(options: Options, file: cli.FileOrDash, today: Day?) -> Text {
   limits = options.limits()
   visitors = read_visitors(options.file)
   var rows = read_plans(file, visitors)
@@ -288,12 +304,13 @@ fn review_plans(options: Options, file: cli.FileOrDash) -> Text {
     rows.retain(row => row.visitor == chosen)
   }
 
-  review_trips(rows, visitors, limits, options.misjudged)
+  review_trips(rows, visitors, limits, today, options.misjudged)
 }
 
 fn run(options: Options) {
+  today = options.current_day()
   text = if options.plans_file() is some(file) {
-    review_plans(options, file)
+    review_plans(options, file, today)
   } else {
     question = options.question()
     review_all(choose(read_visitors(options.file), options.visitor), question, options.misjudged)

@@ -7,6 +7,7 @@ import ./history { Trip }
 import ./limit { Limit }
 import ./pairing { Gap }
 import ./review { Review, YearCount }
+import ./under_way { DaysLeft }
 
 pub fn heading(question: Question) -> Text {
   planned = question.planned
@@ -28,7 +29,7 @@ pub fn planned_trip(name: Str, found: Review, planned: Trip) -> Text {
 
 fn block(title: Str, found: Review, entry: Day) -> Text {
   var rows: List<List<Text>> = match found.answer {
-    :decided(decision) => decision_rows(decision, entry)
+    :decided(decision) => decision_rows(decision, entry, found.days_left)
     :missing_records(gaps) => gaps.map(gap => row("To resolve", describe_gap(gap)))
     :later_trip(exit) => [
       row("To resolve", "the records run to {date(exit)}, after the planned entry"),
@@ -56,7 +57,7 @@ fn row(label: Str, value: Str) -> List<Text> { [label, value] }
 
 fn days(count: Int) -> Text { count.with_noun("day") }
 
-fn decision_rows(decision: Decision, entry: Day) -> List<List<Text>> {
+fn decision_rows(decision: Decision, entry: Day, days_left: DaysLeft?) -> List<List<Text>> {
   var causes = decision.ended_by.map(one => describe_limit(one))
     + decision.would_spoil.map(other => "the trip from {describe_trip(other)}")
   if causes.is_empty() { causes.push("the end of the calendar") }
@@ -78,7 +79,11 @@ fn decision_rows(decision: Decision, entry: Day) -> List<List<Text>> {
   [
     row("Last permitted day", last),
     row("Limited by", causes.join("; ")),
-    row("Earliest entry", earliest),
+    match days_left {
+      some(:days(count)) => row("Days left", count.with_commas())
+      some(:overstayed) => row("Days left", "overstayed")
+      none => row("Earliest entry", earliest)
+    },
     row("Count on entry day", counts.join("; ")),
   ]
 }
