@@ -159,10 +159,10 @@ fn Traveler.crossings(self) -> List<Crossing> {
 const names: List<Text> = ["Ana", "Bo", "Chidi"]
 
 // Lists the names, and then everyone's crossings, latest day first.
-fn records_of(travelers: [Traveler]) -> Text {
+fn records_of(histories: [List<Crossing>]) -> Text {
   var rows = List<(Text, Crossing)>()
-  for at, traveler in travelers {
-    for crossing in traveler.crossings() { rows.push((names[at].upper_ascii(), crossing)) }
+  for at, crossings in histories {
+    for crossing in crossings { rows.push((names[at].upper_ascii(), crossing)) }
   }
 
   rows.sort_by(row => -row.1.date.day_number())
@@ -217,8 +217,9 @@ test "the whole report matches a slow model" (
   var options = limits.map(one => option_for(one))
   if only_misjudged { options.push("--misjudged") }
   command = "- --entry {first} --days {nights + 1} {options.join(" ")}"
+  recorded = records_of(travelers.map(traveler => traveler.crossings()))
   with_tool(() => {
-    expect run_command(command, input: records_of(travelers)) == CommandResult { stdout: expected }
+    expect run_command(command, input: recorded) == CommandResult { stdout: expected }
   })
 }
 
@@ -535,6 +536,36 @@ test "a pairing that loses a trip gives no answers for the plans" with scenarios
   expect_plans("{emi}Emi Sato,2026-01-01,entry\n", one_trip, plan_options, expected)
 }
 
+// Each row is a visitor's position and a trip.
+fn expect_as_modeled(
+  histories: [List<Crossing>],
+  rows: [(Int, Trip)],
+  limits: [Limit],
+  today: Int?,
+  only_misjudged: Bool,
+) {
+  var planned = "visitor,entry,exit\n", approved = List.filled(2, List<Trip>()), misjudged = 0
+  var stdout = "Limits: {limits.map(one => model.describe(one)).join("; ")}\n"
+  for (at, trip) in rows {
+    (first, last) = (Date.from_day_number(trip.entry), Date.from_day_number(trip.exit))
+    planned.add("{names[at].lower_ascii()},{first},{last}\n")
+
+    title = "{names[at]}, {first} to {last} ({(trip.exit - trip.entry + 1).with_noun("day")})"
+    section = model.section(title, histories[at], limits, trip, approved[at], today)
+    if section.is_approved { approved[at].push(trip) }
+    if section.is_misjudged { misjudged += 1 }
+    if section.is_misjudged or not only_misjudged { stdout.add("\n{section.text}") }
+  }
+
+  stdout.add("\nThe old counter misjudges {misjudged} of {rows.size} trips.\n")
+
+  var options = limits.map(one => option_for(one))
+  if today is some(number) { options.push("--today {Date.from_day_number(number)}") }
+  if only_misjudged { options.push("--misjudged") }
+  command = "--plans plans.csv {options.join(" ")}"
+  expect_plans(records_of(histories), planned, command, CommandResult { stdout })
+}
+
 // A row's entry is `weeks` and `days` after the day on which the records begin.
 data PlannedRow { is_for_bo: Bool, weeks: FewWeeks, days: Few, nights: FewNights }
 
@@ -553,27 +584,13 @@ test "the whole report on plans matches a slow model" (
 
   // Ana's records end before any row, so that hers are all decided.
   travelers = [Traveler { trips: [(0, 0)], lost_record: none }, bo]
-  var planned = "visitor,entry,exit\n", approved = List.filled(2, List<Trip>()), misjudged = 0
-  var stdout = "Limits: {limits.map(one => model.describe(one)).join("; ")}\n"
-  for row in rows {
-    (at, entry) = (Int(row.is_for_bo), day("2027-12-20") + 7 * row.weeks + row.days)
-    trip = Trip { entry, exit: entry + row.nights }
-    (first, last) = (Date.from_day_number(trip.entry), Date.from_day_number(trip.exit))
-    planned.add("{names[at].lower_ascii()},{first},{last}\n")
+  trips = rows.map(row => {
+    entry = day("2027-12-20") + 7 * row.weeks + row.days
+    (Int(row.is_for_bo), Trip { entry, exit: entry + row.nights })
+  })
 
-    title = "{names[at]}, {first} to {last} ({(row.nights + 1).with_noun("day")})"
-    section = model.section(title, travelers[at].crossings(), limits, trip, approved[at])
-    if section.is_approved { approved[at].push(trip) }
-    if section.is_misjudged { misjudged += 1 }
-    if section.is_misjudged or not only_misjudged { stdout.add("\n{section.text}") }
-  }
-
-  stdout.add("\nThe old counter misjudges {misjudged} of 8 trips.\n")
-
-  var options = limits.map(one => option_for(one))
-  if only_misjudged { options.push("--misjudged") }
-  command = "--plans plans.csv {options.join(" ")}"
-  expect_plans(records_of(travelers), planned, command, CommandResult { stdout })
+  histories = travelers.map(traveler => traveler.crossings())
+  expect_as_modeled(histories, trips, limits, today: none, only_misjudged: only_misjudged)
 }
 
 const cy = """
@@ -802,4 +819,33 @@ test "--today is one real date, and goes with --plans" with scenarios {
     ),
   )
   expect_plans(cy, cys_trip, "{options} --rolling 90/180", refusal(2, message))
+}
+
+// A row begins on the day of Ana's open entry, or else some days before or after it.
+data NearbyRow { is_for_bo: Bool, shift: Shift?, nights: Few }
+
+type Shift = Int where -4 <= it <= 20
+
+test "the whole report on a trip that's under way matches a slow model" (
+  ana: Traveler,
+  bo: Traveler,
+  away: Few,
+  elapsed: FewNights,
+  rows: [NearbyRow; 8],
+  per_visit: UpToTwo,
+  yearly: UpToTwo,
+  windows: UpToTwo,
+  only_misjudged: Bool,
+) with scenarios {
+  earlier = ana.crossings()
+  entered = (earlier.last()?.date.day_number() else day("2027-12-25")) + away
+  open = Crossing { date: Date.from_day_number(entered), direction: :entry }
+  trips = rows.map(row => {
+    entry = entered + (row.shift else 0)
+    (Int(row.is_for_bo), Trip { entry, exit: entry + row.nights })
+  })
+
+  limits = limits_of(per_visit, yearly, windows)
+  today = entered + elapsed - 1
+  expect_as_modeled([earlier + [open], bo.crossings()], trips, limits, today, only_misjudged)
 }

@@ -88,7 +88,24 @@ fn earliest_entry(trips: [Trip], approved: [Trip], limits: [Limit], planned: Tri
   "none for a stay this long"
 }
 
-fn decision(trips: [Trip], approved: [Trip], limits: [Limit], planned: Trip) -> List<(Text, Text)> {
+// Counts the days after today to which the stay could be stretched.
+fn days_left(trips: [Trip], approved: [Trip], limits: [Limit], entry: Int, today: Int) -> Text {
+  so_far = today - entry + 1
+  if not approves(trips, approved, limits, entry, so_far) { return "overstayed" }
+
+  var more = 0
+  while approves(trips, approved, limits, entry, so_far + more + 1) { more += 1 }
+  "{more}"
+}
+
+// `today` is none unless the row is under way.
+fn decision(
+  trips: [Trip],
+  approved: [Trip],
+  limits: [Limit],
+  planned: Trip,
+  today: Int?,
+) -> List<(Text, Text)> {
   entry = planned.entry
   var length = 0
   while approves(trips, approved, limits, entry, length + 1) { length += 1 }
@@ -112,7 +129,11 @@ fn decision(trips: [Trip], approved: [Trip], limits: [Limit], planned: Trip) -> 
   [
     ("Last permitted day", last),
     ("Limited by", (broken.map(one => describe(one)) + spoiled.sorted()).join("; ")),
-    ("Earliest entry", earliest_entry(trips, approved, limits, planned)),
+    if today is some(number) {
+      ("Days left", days_left(trips, approved, limits, entry, number))
+    } else {
+      ("Earliest entry", earliest_entry(trips, approved, limits, planned))
+    },
     ("Count on entry day", counts.join("; ")),
   ]
 }
@@ -144,19 +165,32 @@ pub fn section(
   limits: [Limit],
   planned: Trip,
   approved: [Trip] = [],
+  today: Int? = none,
 ) -> Section {
-  (trips, gaps) = pair_up(crossings)
+  last_entry = if crossings.last() is some(record) and record.direction is :entry {
+    record.date.day_number()
+  } else {
+    none
+  }
+
+  is_taken = approved.any(other => last_entry == other.entry)
+  is_under_way = last_entry == planned.entry
+    and today is some(number)
+    and planned.entry <= number <= planned.exit
+    and not is_taken
+  (trips, gaps) = pair_up(crossings[..crossings.size - Int(is_under_way or is_taken)])
   was_approved = old_approves(trips, limits, planned)
   var rows = List<(Text, Text)>(), faults = List<Text>(), verdict: Str = "undecided"
   if not gaps.is_empty() {
     for gap in gaps { rows.push(("To resolve", gap)) }
     faults.push("gives a verdict though a record is missing")
-  } else if trips.last() is some(last) and last.exit > planned.entry {
-    rows.push(("To resolve", "the records run to {date(last.exit)}, after the planned entry"))
+  } else if crossings.last() is some(last) and last.date.day_number() > planned.entry {
+    rows.push(("To resolve", "the records run to {last.date}, after the planned entry"))
   } else {
     is_approved = approves(trips + approved, approved, limits, planned.entry, length_of(planned))
     verdict = if is_approved { "approved" } else { "refused" }
-    rows = decision(trips + approved, approved, limits, planned)
+    rows =
+      decision(trips + approved, approved, limits, planned, if is_under_way { today } else { none })
     if is_approved and not was_approved { faults.push("refuses a stay that the limits allow") }
     if was_approved and not is_approved {
       is_overlap = approved.any(other => overlap(planned, other))
