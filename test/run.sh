@@ -74,3 +74,25 @@ printf 'visitor,entry,exit\nAna,5000-01-01,9999-12-31\nAna,0001-01-01,5000-01-01
 timeout 120 "$PROGRAM" new.csv --plans far.csv --rolling 3652058/3652425 > out
 grep -qF 'Last permitted day  4999-12-30' out
 grep -qF 'Limited by          the trip from 5000-01-01 to 9999-12-31' out
+
+"$PROGRAM" "$examples/in_country.csv" --plans "$examples/in_country_plans.csv" \
+  --today 2027-01-07 --rolling 90/180 > out
+diff "$examples/in_country_report.txt" out
+
+# The 10,000 visitors are all here now. That trip leaves days for just three of the five others.
+awk 'BEGIN { for (n = 0; n < 10000; n++) printf "V%d,2026-12-20,entry\n", n }' |
+  cat many.csv - > here.csv
+awk 'BEGIN {
+  print "visitor,entry,exit"
+  for (n = 0; n < 10000; n++) printf "V%d,2026-12-20,2027-01-10\n", n
+} NR > 1' plans.csv > current.csv
+timeout 120 "$PROGRAM" here.csv --plans current.csv --today 2027-01-07 --yearly 49 > out
+test "$(grep -c 'Days left           42$' out)" = 10000
+test "$(grep -c 'days): approved' out)" = 40000
+test "$(grep -c 'days): refused' out)" = 20000
+
+# The most days that can be left.
+printf 'visitor,date,direction\nAna,0001-01-01,entry\n' > first.csv
+printf 'visitor,entry,exit\nAna,0001-01-01,9999-12-31\n' > always.csv
+timeout 120 "$PROGRAM" first.csv --plans always.csv --today 0001-01-01 --per-visit 3652425 > out
+grep -qF 'Days left           3,652,058' out
