@@ -1,5 +1,5 @@
 // Puts one visitor's records through both counters, and finds where the old one goes wrong.
-part several_trips, all_trips_taken
+part several_trips, all_trips_taken, still_here
 
 import time { Year }
 import ./answer { Answer, Question, Verdict }

@@ -3,6 +3,8 @@ part of review
 
 // The trips that the spec approves, when these are judged in order.
 pub spec fn approved_among(situation: Situation, limits: [Limit], trips: [Trip]) -> [Trip] {
+  claim every one in result { trips.has(one) }
+
   planned = trips.last() else return []
   above = approved_among(situation, limits, trips[..trips.size - 1])
   is_approved = under_way.right_verdict(situation, limits, above, planned) is :approved

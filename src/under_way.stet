@@ -43,6 +43,8 @@ pub fn Situation.new(crossings: [Crossing], pairs: [Pair], today: Day?) -> Situa
   if today is some(day) and pairs.last() is some(last) and last.exit is none {
     entry = last.entry else panic("the check refuses an empty pair")
     ordered = pairing.in_order(crossings)
+    proof pairing.earlier_pairs_are_faithful(pairs, ordered)
+    prove pairing.in_order(ordered[..ordered.size - 1]) == ordered[..ordered.size - 1]
     earlier = pairing.check(ordered[..ordered.size - 1], pairs[..pairs.size - 1])
     return Situation { paired, open: OpenEntry { day: entry.day_number(), today: day, earlier } }
   }
