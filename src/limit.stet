@@ -107,6 +107,7 @@ pub fn Limit.survives(self, past: History, trip: Trip, added: Trip) -> Bool {
     prove every day in trip.entry..trip.exit + 1 {
       is_satisfied(self, past.trips + [added], trip.entry, day)
     } by {
+      // Each day's count is the one that satisfied the limit before.
       count_is_unchanged(self, past.trips, added, trip.entry, day)
     }
 

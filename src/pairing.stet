@@ -99,8 +99,6 @@ proof fn records_around(pairs: [Pair], at: Int) {
 pub proof fn earlier_pairs_are_faithful(pairs: [Pair], ordered: [Crossing]) {
   require is_faithful(pairs, ordered), pairs.last() is some(last) and last.exit is none
   claim ordered.size > 0 and is_faithful(pairs[..pairs.size - 1], ordered[..ordered.size - 1])
-
-  records_around(pairs, pairs.size - 1)
 }
 
 proof fn trips_are_balanced(ordered: [Crossing], trips: [Trip]) {

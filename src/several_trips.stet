@@ -23,7 +23,6 @@ pub proof fn approved_trips_can_all_be_taken(situation: Situation, limits: [Limi
   if under_way.records_for(situation, above, planned) is :complete(past)
       and under_way.right_verdict(situation, limits, above, planned) is :approved {
     clash.approval_keeps_promises(limits, past.trips + above, above, planned)
-    prove past.trips + above + [planned] == past.trips + (above + [planned])
   }
 }
 

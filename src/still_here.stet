@@ -13,7 +13,6 @@ pub proof fn days_so_far_are_counted(situation: Situation, limits: [Limit], trip
 
   decreases trips.size
 
-  approved_trips_can_all_be_taken(situation, limits, trips)
   if not trips.is_empty() {
     days_so_far_are_counted(situation, limits, trips[..trips.size - 1])
   }
