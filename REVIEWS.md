@@ -73,3 +73,69 @@ examples/in_country.csv, with `--today 2027-01-07 --rolling 90/180`.
    twice is refused.
 8. **Two unusual inputs are slow.** An exit of 9999-12-31, for "not known", takes 6 s for 1,000
    rows. 5,000 rows for one visitor, latest first, take 49 s.
+
+## 2027-01-07, a second look
+One more bug, which takes an unlikely file. Point 9 below is likelier to do harm. Bugs 1 and 2 are
+still open, since the code hasn't changed. The numbers carry on from above.
+
+### What I tried
+- 9,600 histories with `--entry` and `--days`, against a separate day-by-day model, around the years
+  1, 1582, 1900, 1970, 2000, 2100 and 9999, with repeated limits and limits of 0. All agreed, and
+  `--plans`, `--visitor` and `--misjudged` gave the same answers.
+- Acting on the report, 18,000 times: moving a row to its last permitted day or earliest entry, and a
+  day beyond, reordering approved trips, and recording the exit of a trip under way. No surprises.
+- Two stray quotes in every pair of cells of a small file, with the columns in every order, in
+  records and in plans (11,520 files with no first-time visitor's row). Nothing was lost.
+- What spreadsheets save: byte-order marks, UTF-16, semicolons, blank headings, 16,000 columns,
+  shifted cells, an 8 MB note and mixed line endings. Names that imitate the report's own lines.
+- Odd numbers, option orders and file names, closed input and output, a misleading Python
+  environment, and a moved or linked program. Four runs at once, a slow reader, and killing Python
+  or emptying the records during a run, none of which changed the report.
+
+### Bug 3: stray quotes swallow a record unnoticed if the line ends in a lone CR
+    printf 'visitor,date,direction,note\nAna,2026-10-01,entry,\n' > r.csv
+    printf 'Ana,2026-10-10,exit,"\rAna,2026-12-20,entry,"\n' >> r.csv
+    tmp/main r.csv --entry 2027-03-01 --days 30 --rolling 90/180
+
+- **Right:** exit 1, as with `\n` or `\r\n` there, or with that CR and no quotes. README.md says that
+  a file is refused if stray quotes have put a record's date and direction inside one cell, and by
+  rule 5 of NOTES.md no record is lost.
+- **Seen:** exit 0 and no warning. Ana is **approved** for 90 days, though her last entry has no exit.
+- The plans lose a row in the same way. With Ana as a first-time visitor and `--rolling 90/180`, the
+  file below gives a report of two trips, both approved. The April trip is gone, and with it counted
+  the June one is refused.
+
+      printf 'visitor,entry,exit,note\nAna,2027-03-01,2027-03-10,"\r' > p.csv
+      printf 'Ana,2027-04-01,2027-05-30,"\nAna,2027-06-01,2027-07-30,\n' >> p.csv
+
+It needs both stray quotes and mixed line endings, with every lone CR between the quotes.
+
+### For the owner to decide
+9. **A record in the wrong cells is dropped without a word.** Any row with an empty date and
+   direction lists a first-time visitor, whatever else it holds. Lines that were pasted into a
+   spreadsheet's first column are saved like the last two here:
+
+       visitor,date,direction
+       Ana,2026-10-01,entry
+       Ana,2026-10-10,exit
+       "Ana,2026-12-01,entry",,
+       "Ana,2027-02-15,exit",,
+
+   With `--rolling 90/180`, the plan `Ana,2027-03-01,2027-03-30` is **approved** up to 2027-05-29,
+   and the report shows nothing odd. With those cells split, it's refused after 2027-03-03. A record
+   that has slipped into spare columns, as in `Ana,,,2026-12-20,entry`, is lost too.
+10. **A ditto mark for a name is a visitor,** when a spreadsheet saves it (`""""`) or it's curly (”).
+    A trip with that mark on both its rows isn't counted for the person above. Spacing splits a
+    history too: "Ruiz, Ana" and "Ruiz,Ana", "Jean-Luc" and "Jean - Luc", or 山田 太郎 and 山田太郎.
+11. **A repeated exit can hide a missing one,** though NOTES.md says that a repeated row shows up.
+    Ana enters on 2026-12-01, and leaves and returns on 2026-12-20. If that exit is appended again,
+    it closes her open entry as a day trip, and she's approved. Real records could look just the same.
+12. **A planned trip that was never taken still counts,** even with `--today`. On 2027-01-07, a row
+    from 2026-10-01 to 2026-12-25 with no records is approved, and under `--rolling 90/180` it cuts a
+    trip from 2027-01-10 to 4 days. Staff who keep one plans file have to remove such rows.
+13. **"Count on entry day" leaves out approved trips later in the year.** Under `--yearly 60`, with 60
+    days approved in June and July, a refused day in March shows "1 of 60 days per calendar year".
+14. **Two inputs are slower than README.md suggests.** It gives 2 to 5 seconds for 50,000 trips at 200
+    for each visitor. Listed latest first and with `--yearly`, they took 8 to 17 s, as did the drivers
+    of test/run.sh. And 1,000 records with an exit of 9999-12-31, for "not yet left", took 37 s and
+    printed 263 MB, with a line for every year.
