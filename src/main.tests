@@ -849,3 +849,20 @@ test "the whole report on a trip that's under way matches a slow model" (
   today = entered + elapsed - 1
   expect_as_modeled([earlier + [open], bo.crossings()], trips, limits, today, only_misjudged)
 }
+
+const anas_first_trip = "visitor,date,direction\nAna,2026-10-01,entry\nAna,2026-10-10,exit\n"
+const anas_plan = "visitor,entry,exit\nAna,2027-03-01,2027-03-30\n"
+const stay_in_march = "--entry 2027-03-01 --days 30 --rolling 90/180"
+
+test "a record in the wrong cells gives no answers" with scenarios {
+  expected = refusal(1, "line 4: the row has a date and a direction, but not in their own columns")
+  pasted = "{anas_first_trip}\"Ana,2026-12-01,entry\",,\n\"Ana,2027-02-15,exit\",,\n"
+  shifted = """
+    visitor,date,direction,port,note
+    Ana,2026-10-01,entry,,
+    Ana,2026-10-10,exit,,
+    Ana,,,2026-12-20,Entry
+    """
+  (recorded, options) = each((pasted, plan_options), (shifted, stay_in_march))
+  expect_plans(recorded, anas_plan, options, expected)
+}
