@@ -149,6 +149,63 @@ test "a row that can't be read is never skipped" {
   expect parse("{header}Ana,2026-01-01\n") fails csv.ParseError { line: 2, .. }
 }
 
+// The columns are port, visitor, date, direction and note.
+type Column = Int where 0 <= it <= 4
+
+// Where a word is typed, and how it's set off from what that cell already has.
+data Placed { column: Column, separator: OneOfThree, padding: OneOfThree }
+
+fn records_with(words: [(Str, Placed)]) -> Text {
+  var cells: List<Text> = ["", "Ana", "", "", ""]
+  for (word, place) in words {
+    edit cell = cells[place.column]
+    if not cell.is_empty() { cell.add([",", ";", "\t"][place.separator]) }
+    padding = ["", "  ", "\u{a0}"][place.padding]
+    cell.add("{padding}{word}{padding}")
+  }
+
+  "port,visitor,date,direction,note\n,Bo,,,\n{cells.map(cell => "\"{cell}\"").join(",")}\n"
+}
+
+test "wherever a record's date and direction are typed, it's counted or its row is refused" (
+  date: Placed,
+  direction: Placed,
+  is_date_first: Bool,
+) {
+  var words: List<(Str, Placed)> = [
+    (each("entry", "Entry", "EXIT"), direction),
+    ("2026-12-20", date),
+  ]
+  if is_date_first { words.reverse() }
+
+  visitors = parse(records_with(words)) catch e {
+    expect e is InvalidRow(row) and row.line == 3
+    return
+  }
+
+  expect visitors.sum(visitor => visitor.crossings.size) == 1
+}
+
+test "a first-time visitor's row may mention a date and a direction, unless both stand alone" (
+  first: Placed,
+  second: Placed,
+) {
+  (date, direction) = each(
+    ("1990-05-17", "single entry"),
+    ("1990-05-17", "1985-02-03"),
+    ("born 1990-05-17", "entry"),
+    ("2026-02-30", "entry"),
+    ("0000-01-01", "entry"),
+    ("entry", "exit"),
+  )
+  spare_columns: List<Column> = [0, 1, 4]
+  visitors = parse(records_with([
+    (date, Placed { ..first, column: each(spare_columns) }),
+    (direction, Placed { ..second, column: each(spare_columns) }),
+  ]))
+  expect visitors.map(visitor => visitor.crossings) == [[], []]
+}
+
 test "ditto marks don't swallow a trip with no exit" {
   text = """
     visitor,date,direction,port
