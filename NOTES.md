@@ -26,6 +26,7 @@
 - Names are one visitor's if they differ only in case, in how an accent was typed, in the kind or amount of space around their words, in invisible characters, or in the shape of an apostrophe or a hyphen. The Turkish ı and İ count as i, so "Sıla" and "Sila" are one visitor.
 - A repeated row isn't merged. It shows up as a record with no partner, unless a day trip's entry and exit are both repeated in turn. That's two trips on one day, which the old counter miscounts.
 - One row that can't be read stops the whole run, even a row of empty cells. Other columns are ignored, but no two may have the same heading.
+- A row whose own date and direction are empty is refused if it holds both a date and a direction elsewhere. Each has to be a whole cell, or a whole part of one between commas, semicolons or tabs, ignoring case and surrounding space.
 - A cell may have several lines, but it's refused if it has both a date and a direction between its commas and line breaks. That's how a record looks once two stray quotes have swallowed it. In the plans, such a cell is refused if it has two dates.
 - `--visitor` refuses a name that isn't in the records, so that a slip can't pass as a first-time visitor. If it's given twice, only the last one counts.
 - A limit that could limit nobody, such as `--yearly 366` or `--rolling 180/90`, is refused. A limit of 0 days bars entry.

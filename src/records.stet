@@ -11,6 +11,7 @@ pub table Problem | message: Str {
   no_name         | "the visitor has no name"
   bad_date        | "the date must be a real one, written as YYYY-MM-DD"
   bad_direction   | "the direction must be entry or exit"
+  wrong_cells     | "the row has a date and a direction, but not in their own columns"
   hidden_record   | "a quote is left open, and takes in a record from a later line"
 }
 
@@ -109,9 +110,20 @@ fn parse_row(cells: [Text], columns: Columns) -> Row {
 
   if cells.any(cell => hides_a_record(cell)) { fail Problem.hidden_record }
   crossing = parse_crossing(cells[columns.date].trim(), cells[columns.direction].trim())
+  if crossing is none and holds_a_record(cells) { fail Problem.wrong_cells }
   row = Row(unicode.trim(cells[columns.name]), crossing)
   if row.key.is_empty() { fail Problem.no_name }
   row
+}
+
+const separators = ascii_set(",;\t")
+
+// A line that was pasted into one cell, or shifted into spare columns, would pass for a first-time
+// visitor's. A birth date, or a note such as "single entry", isn't enough to suspect that.
+fn holds_a_record(cells: [Text]) -> Bool {
+  parts = cells.flat_map(cell => cell.split_in(separators).map(part => unicode.trim(part)))
+  parts.any(part => Date.read(part) is some(date) and is_real_date(date))
+    and parts.any(part => Direction.from_name(part.lower_ascii()) is not none)
 }
 
 // Two stray quotes, such as ditto marks, make valid CSV in which the lines between them are one
