@@ -866,3 +866,46 @@ test "a record in the wrong cells gives no answers" with scenarios {
   (recorded, options) = each((pasted, plan_options), (shifted, stay_in_march))
   expect_plans(recorded, anas_plan, options, expected)
 }
+
+test "apostrophes, hyphens, control characters and spacing don't hide a trip" with scenarios {
+  recorded = """
+    visitor,date,direction
+    Sean O'Brien,2026-10-01,entry
+    Sean O'Brien,2026-10-10,exit
+    Sean O\u{b4}Brien,2026-12-01,entry
+    Sean O`Brien,2027-02-15,exit
+    "Ruiz, Ana-Luz",2026-12-01,entry
+    "Ruiz,Ana \u{2014} Luz",2027-02-15,exit
+    """
+  planned = """
+    visitor,entry,exit
+    Sean O\u{2bb}Brien,2027-03-01,2027-03-30
+    "Ruiz , Ana\u{2212}Luz\u{7f}",2027-03-01,2027-03-13
+    """
+  stdout = """
+    Limits: 90 days in any 180
+
+    Sean O'Brien, 2027-03-01 to 2027-03-30 (30 days): refused
+      Last permitted day  2027-03-03 (3 days)
+      Limited by          90 days in any 180
+      Earliest entry      2027-05-17
+      Count on entry day  88 of 90 days in any 180
+      Days in 2026        old 41, new 41
+      Days in 2027        old 46, new 46
+      Old counter         approved
+      MISJUDGED           the old counter approves a stay that breaks a limit
+
+    Ruiz, Ana-Luz, 2027-03-01 to 2027-03-13 (13 days): approved
+      Last permitted day  2027-03-13 (13 days)
+      Limited by          90 days in any 180
+      Earliest entry      2027-03-01
+      Count on entry day  78 of 90 days in any 180
+      Days in 2026        old 31, new 31
+      Days in 2027        old 46, new 46
+      Old counter         approved
+
+    The old counter misjudges 1 of 2 trips.
+
+    """
+  expect_plans(recorded, planned, plan_options, CommandResult { stdout })
+}
