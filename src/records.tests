@@ -77,9 +77,13 @@ test "no kind or amount of space splits a history" {
   }
 }
 
+fn is_invisible(char: Char) -> Bool {
+  unicode.is_default_ignorable(char) or (unicode.category(char) is :control and not char.is_space())
+}
+
 test "no invisible character splits a history, or passes for a name" {
   name = "Zoe\u{308} Li".char_list()
-  for unseen in characters_where(char => unicode.is_default_ignorable(char)) {
+  for unseen in characters_where(char => is_invisible(char)) {
     typed = "{unseen}" + name.map(char => "{char}{unseen}").join("")
     expect are_one_visitor("Zoë Li", typed)
     expect parse(records_under(["{unseen} {unseen}"])) fails InvalidRow {
