@@ -14,6 +14,7 @@
 7. Every row of the plans is judged once, and no row changes the answer to a row above it or to another visitor.
 8. Without `--today`, and for a visitor with no row under way, every answer is the same as if there were no such option.
 9. "Days left" always agrees with "Last permitted day".
+10. Names that differ only in the ways that are listed below are one visitor.
 
 ## Other rules
 - Leaving and returning on one day begins a new visit, so the per-visit count starts again, while the yearly and rolling counts carry on. With only `--per-visit 45`, someone can be in the country on 89 days in a row, and then do it again.
@@ -23,7 +24,11 @@
 - Visitors go by name. A misspelling, a dropped accent ("EMILE" for "Émile"), a letter from another alphabet or another order of names makes a second visitor. Two people with one name are counted as one, unless something in the `visitor` column tells them apart.
 - An exit with no entry record also makes the answer undecided, and so does a visitor's being still in the country, except for a row that's under way and the rows below an approved one.
 - While a record is missing, the new counter gives no dates and no counts, and any verdict of the old one is a misjudgment.
-- Names are one visitor's if they differ only in case, in how an accent was typed, in the kind or amount of space around their words, in invisible characters, or in the shape of an apostrophe or a hyphen. The Turkish ı and İ count as i, so "Sıla" and "Sila" are one visitor.
+- Names are one visitor's if they differ only in case, in how an accent was typed, in the kind or amount of space around their words, in space beside a comma or a hyphen, in invisible characters, or in the shape of an apostrophe or a hyphen. That holds in the records, in the plans and for `--visitor`.
+  - The Turkish ı and İ count as i, so "Sıla" and "Sila" are one visitor.
+  - The apostrophes are U+0027, U+0060, U+00B4, U+02B9, U+02BB, U+02BC, U+2018, U+2019, U+201B, U+2032, U+A78C with its capital U+A78B, and U+FF07.
+  - The hyphens are U+002D, U+2010 to U+2014, U+2212, U+FE63 and U+FF0D.
+  - The invisible characters are those that Unicode calls default ignorable, and control characters that aren't space.
 - A repeated row isn't merged. It shows up as a record with no partner, unless a day trip's entry and exit are both repeated in turn. That's two trips on one day, which the old counter miscounts.
 - One row that can't be read stops the whole run, even a row of empty cells. Other columns are ignored, but no two may have the same heading.
 - A row whose own date and direction are empty is refused if it holds both a date and a direction elsewhere. Each has to be a whole cell, or a whole part of one between commas, semicolons or tabs, ignoring case and surrounding space.
