@@ -909,3 +909,10 @@ test "apostrophes, hyphens, control characters and spacing don't hide a trip" wi
     """
   expect_plans(recorded, planned, plan_options, CommandResult { stdout })
 }
+
+test "a ditto mark for a name gives no answers" with scenarios {
+  ditto = each(`""""`, "”")
+  recorded = "{anas_first_trip}{ditto},2026-12-01,entry\n{ditto},2027-02-15,exit\n"
+  expected = refusal(1, "line 4: the visitor's name has no letter or digit")
+  expect_plans(recorded, anas_plan, plan_options, expected)
+}
