@@ -93,6 +93,29 @@ test "no invisible character splits a history, or passes for a name" {
   }
 }
 
+// Unicode calls these letters. U+0374 is another way to type U+02B9, and U+A78B is a capital.
+const letter_apostrophes = "\u{2b9}\u{2bb}\u{2bc}\u{374}\u{a78b}\u{a78c}"
+
+fn can_name_someone(char: Char) -> Bool {
+  // This accent's capital is the Greek letter iota, so the two are one name.
+  if char == '\u{345}' { return true }
+
+  label = unicode.category(char).label
+  (label.starts_with("L") or label == "Nd")
+    and not is_invisible(char)
+    and not letter_apostrophes.chars.has(char)
+}
+
+test "of all characters, just the letters and digits make a name" {
+  var wrong = List<Char>()
+  for char in characters_where(char => unicode.category(char) is not :unassigned | :private_use) {
+    is_accepted = (parse(records_under(["” {char}{char} -"])).size == 1) catch _ { false }
+    if is_accepted != can_name_someone(char) { wrong.push(char) }
+  }
+
+  expect wrong.first_items(9) == []
+}
+
 test "the shape of an apostrophe or a hyphen doesn't split a history" {
   apostrophe = each("'", "\u{2018}", "\u{2019}", "\u{2bc}")
   hyphen = each("-", "\u{2010}", "\u{2011}", "\u{2013}")
