@@ -29,6 +29,7 @@
   - The apostrophes are U+0027, U+0060, U+00B4, U+02B9, U+02BB, U+02BC, U+2018, U+2019, U+201B, U+2032, U+A78C with its capital U+A78B, and U+FF07.
   - The hyphens are U+002D, U+2010 to U+2014, U+2212, U+FE63 and U+FF0D.
   - The invisible characters are those that Unicode calls default ignorable, and control characters that aren't space.
+- The records are refused if a name has no letter or digit, in any script. Apostrophes and invisible characters aren't letters.
 - A repeated row isn't merged. It shows up as a record with no partner, unless a day trip's entry and exit are both repeated in turn. That's two trips on one day, which the old counter miscounts.
 - One row that can't be read stops the whole run, even a row of empty cells. Other columns are ignored, but no two may have the same heading.
 - A row whose own date and direction are empty is refused if it holds both a date and a direction elsewhere. Each has to be a whole cell, or a whole part of one between commas, semicolons or tabs, ignoring case and surrounding space.

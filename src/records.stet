@@ -9,6 +9,7 @@ import ./roster { Roster, Row, Visitor }
 pub table Problem | message: Str {
   missing_column  | "the header needs the columns visitor, date and direction"
   no_name         | "the visitor has no name"
+  no_letter       | "the visitor's name has no letter or digit"
   bad_date        | "the date must be a real one, written as YYYY-MM-DD"
   bad_direction   | "the direction must be entry or exit"
   wrong_cells     | "the row has a date and a direction, but not in their own columns"
@@ -113,6 +114,12 @@ fn parse_row(cells: [Text], columns: Columns) -> Row {
   if crossing is none and holds_a_record(cells) { fail Problem.wrong_cells }
   row = Row(unicode.trim(cells[columns.name]), crossing)
   if row.key.is_empty() { fail Problem.no_name }
+
+  // A ditto mark is no name. Unicode calls some apostrophes letters, but the key has none of those.
+  if not row.key.chars.any(char => unicode.is_letter(char) or unicode.is_digit(char)) {
+    fail Problem.no_letter
+  }
+
   row
 }
 
