@@ -1,4 +1,5 @@
 import ./samples { trip }
+import ./stray_quotes { Slips }
 
 const header = "visitor,entry,exit\n"
 
@@ -66,6 +67,31 @@ test "wherever a quote is left open, it never takes in a later trip" {
   lines[closing_line][closing_cell].add("\"")
 
   expect read(lines.map(cells => cells.join(",")).join(each("\n", "\r\n"))) fails _
+}
+
+// Returns a file that's accepted with a row missing, if there is one.
+fn swallowing_file(turn: stray_quotes.Column, cases: [List<Slips>]) -> Text? {
+  var lines: List<Text> = ["visitor,entry,exit,note"]
+  for month in 1..=3 { lines.push("Bo,2027-0{month}-01,2027-0{month}-09,") }
+
+  for slips in cases {
+    text = stray_quotes.file_of(lines[..slips.size], turn, slips)
+    rows = read(text) catch _ { continue }
+    if rows.size != slips.size - 1 { return text }
+  }
+
+  none
+}
+
+test "no pair of stray quotes swallows a row of plans that are accepted" {
+  expect swallowing_file(each(0..4), stray_quotes.every_pair()) == none
+}
+
+test "no mix of quotes and line endings swallows a row of plans that are accepted" (
+  turn: stray_quotes.Column,
+  slips: [Slips; 4],
+) {
+  expect swallowing_file(turn, stray_quotes.parts_of(slips)) == none
 }
 
 test "a note may have several lines, and mention dates" {

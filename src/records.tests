@@ -1,4 +1,5 @@
 import ./samples { enters, leaves }
+import ./stray_quotes { Slips }
 
 const header = "visitor,date,direction\n"
 
@@ -262,6 +263,40 @@ test "wherever a quote is left open, it never takes in a later record" {
 
   text = lines.map(cells => cells.join(",")).join(each("\n", "\r\n"))
   expect parse(text) fails _
+}
+
+// Returns a file that's accepted with a row missing, if there is one. Each row is another
+// visitor's.
+fn swallowing_file(
+  has_crossings: [Bool],
+  turn: stray_quotes.Column,
+  cases: [List<Slips>],
+) -> Text? {
+  var lines: List<Text> = ["visitor,date,direction,note"]
+  for at, has_crossing in has_crossings {
+    lines.push(if has_crossing { "V{at},2026-01-01,entry," } else { "V{at},,," })
+  }
+
+  for slips in cases {
+    text = stray_quotes.file_of(lines[..slips.size], turn, slips)
+    visitors = parse(text) catch _ { continue }
+    if visitors.size != slips.size - 1 { return text }
+  }
+
+  none
+}
+
+test "no pair of stray quotes swallows a row of records that are accepted" {
+  has_crossings = [each(true, false), each(true, false), each(true, false)]
+  expect swallowing_file(has_crossings, each(0..4), stray_quotes.every_pair()) == none
+}
+
+test "no mix of quotes and line endings swallows a row of records that are accepted" (
+  has_crossings: [Bool; 3],
+  turn: stray_quotes.Column,
+  slips: [Slips; 4],
+) {
+  expect swallowing_file(has_crossings, turn, stray_quotes.parts_of(slips)) == none
 }
 
 test "a heading or a note may have several lines, and mention a crossing" {
