@@ -3,6 +3,7 @@
 ## Open questions
 1. Should a coming trip be answered if it's listed above the row that's under way? It stays undecided, since by rule 7 no row changes the answer to one above it.
 2. Should coming trips be answered if the row that's under way is refused? They stay undecided until a row for that entry is approved, since nobody knows when the visitor will leave. Counting too few days would break rule 2, and counting the whole refused trip would break rule 3.
+3. Is it right to refuse a file whose header and rows all have a line break in one middle column? The rule about a comma and a line break isn't enough for rule 11. A header that ends in `"note`, above `Ana",2026-12-20,entry,`, swallows that row with no comma in the cell. So such a file is refused too, as described below.
 
 ## Rules that must always hold
 1. A day counts once, even when someone leaves and returns on it.
@@ -15,6 +16,7 @@
 8. Without `--today`, and for a visitor with no row under way, every answer is the same as if there were no such option.
 9. "Days left" always agrees with "Last permitted day".
 10. Names that differ only in the ways that are listed below are one visitor.
+11. If a file is accepted, no row of it has been swallowed by another, whatever its quotes and line endings.
 
 ## Other rules
 - Leaving and returning on one day begins a new visit, so the per-visit count starts again, while the yearly and rolling counts carry on. With only `--per-visit 45`, someone can be in the country on 89 days in a row, and then do it again.
@@ -33,7 +35,8 @@
 - A repeated row isn't merged. It shows up as a record with no partner, unless a day trip's entry and exit are both repeated in turn. That's two trips on one day, which the old counter miscounts.
 - One row that can't be read stops the whole run, even a row of empty cells. Other columns are ignored, but no two may have the same heading.
 - A row whose own date and direction are empty is refused if it holds both a date and a direction elsewhere. Each has to be a whole cell, or a whole part of one between commas, semicolons or tabs, ignoring case and surrounding space.
-- A cell may have several lines, but it's refused if it has both a date and a direction between its commas and line breaks. That's how a record looks once two stray quotes have swallowed it. In the plans, such a cell is refused if it has two dates.
+- Either file is refused if any cell, headings included, has both a comma and a line break (LF or CR), even if it's an honest note.
+- Either file is refused if the header and every row could each be lines of one width that stray quotes have joined. That takes a line break in the same middle column of them all, with the three needed headings on the header's first line.
 - `--visitor` refuses a name that isn't in the records, so that a slip can't pass as a first-time visitor. If it's given twice, only the last one counts.
 - A limit that could limit nobody, such as `--yearly 366` or `--rolling 180/90`, is refused. A limit of 0 days bars entry.
 - Dates lie in the years 1 to 9999.

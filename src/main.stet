@@ -15,6 +15,7 @@ import ./calendar { Day, DayCount }
 import ./history { Trip }
 import ./limit { Limit, Rolling, YearlyDays }
 import ./plans { Plan }
+import ./quotes
 import ./records
 import ./report
 import ./review
@@ -156,6 +157,7 @@ fn read_visitors(file: cli.FileOrDash) -> List<Visitor> {
   records.parse(text) catch e {
     message = match e {
       records.InvalidRow(row) => "line {row.line}: {row.problem.message}"
+      quotes.OpenQuote(row) => "line {row.line}: {row.sign.message}"
       csv.ParseError(error) => "{error}"
     }
 
@@ -179,6 +181,7 @@ fn read_plans(file: cli.FileOrDash, visitors: [Visitor]) -> List<Plan> {
   plans.parse(text, visitors) catch e {
     message = match e {
       plans.InvalidRow(row) => "{name}: line {row.line}: {row.problem.message}"
+      quotes.OpenQuote(row) => "{name}: line {row.line}: {row.sign.message}"
       csv.ParseError(error) => "{name}: {error}"
     }
 

@@ -943,3 +943,53 @@ test "stray quotes don't swallow a planned trip after a lone CR" with scenarios 
   expected = refusal(1, "plans.csv: line 2: {open_quote}")
   expect_plans("visitor,date,direction\nAna,,\n", planned, plan_options, expected)
 }
+
+test "honest notes and names in any script are accepted" with scenarios {
+  recorded = """
+    visitor,date,direction,born,note
+    Li Nan,,,1990-05-17,single entry
+    Lin An,2026-12-01,entry,1985-02-03,"seen at the desk
+    and stamped"
+    Lin An,2027-02-15,exit,1985-02-03,"by train, at night"
+    山田,,,,
+    Cy Okafor,2026-12-20,entry,,
+
+    """
+  stdout = """
+    Planned stay: 30 days, 2027-03-01 to 2027-03-30
+    Limits: 90 days in any 180
+
+    Li Nan: approved
+      Last permitted day  2027-05-29 (90 days)
+      Limited by          90 days in any 180
+      Earliest entry      2027-03-01
+      Count on entry day  1 of 90 days in any 180
+      Old counter         approved
+
+    Lin An: refused
+      Last permitted day  2027-03-13 (13 days)
+      Limited by          90 days in any 180
+      Earliest entry      2027-05-17
+      Count on entry day  78 of 90 days in any 180
+      Days in 2026        old 31, new 31
+      Days in 2027        old 46, new 46
+      Old counter         approved
+      MISJUDGED           the old counter approves a stay that breaks a limit
+
+    山田: approved
+      Last permitted day  2027-05-29 (90 days)
+      Limited by          90 days in any 180
+      Earliest entry      2027-03-01
+      Count on entry day  1 of 90 days in any 180
+      Old counter         approved
+
+    Cy Okafor: undecided
+      To resolve   the entry on 2026-12-20 has no exit record
+      Old counter  approved
+      MISJUDGED    the old counter gives a verdict though a record is missing
+
+    The old counter misjudges 2 of 4 histories.
+
+    """
+  expect_plans(recorded, "", stay_in_march, CommandResult { stdout })
+}

@@ -5,6 +5,7 @@ import unicode
 import ./calendar { Day }
 import ./history { Trip }
 import ./names
+import ./quotes
 import ./records { lines_of }
 import ./roster { Visitor }
 
@@ -13,7 +14,6 @@ pub table Problem   | message: Str {
   unknown_name      | "the records have no visitor of that name"
   bad_date          | "the entry and exit must be real dates, written as YYYY-MM-DD"
   exit_before_entry | "the exit is before the entry"
-  hidden_trip       | "a quote is left open, and takes in a trip from a later line"
 }
 
 pub data InvalidRow { line: Int, problem: Problem }
@@ -63,9 +63,9 @@ pub fn parse(text: Str, visitors: [Visitor]) -> List<Plan> {
     every row in result { row.visitor < visitors.size }
   }
 
+  quotes.check_header(text)
   var reader = csv.named_reader(text, ',')
   proof csv.table_splits_at_first_record(reader.names, csv.without_bom(text, true), ',')
-  if hides_a_trip(reader.names.join(",")) { fail InvalidRow { line: 1, problem: :hidden_trip } }
   reader.rename_columns(name => name.trim().lower_ascii())
   columns = Columns {
     name: column(reader, "visitor"),
@@ -73,7 +73,9 @@ pub fn parse(text: Str, visitors: [Visitor]) -> List<Plan> {
     exit: column(reader, "exit"),
   }
 
-  read_rows(edit reader, columns, visitors)
+  rows = read_rows(edit reader, columns, visitors)
+  quotes.check_joined_lines(text, max(columns.name, max(columns.entry, columns.exit)))
+  rows
 }
 
 fn read_rows(edit reader: csv.Reader, columns: Columns, visitors: [Visitor]) -> List<Plan> {
@@ -85,7 +87,7 @@ fn read_rows(edit reader: csv.Reader, columns: Columns, visitors: [Visitor]) -> 
 
   positions = positions_by_key(visitors)
   var rows = List<Plan>()
-  while reader.next() {
+  while quotes.next_row(edit reader) {
     invariant csv.table_of(reader.remaining(), ',') == lines[rows.size..]
     invariant are_read_from(rows, lines[..rows.size], columns, visitors)
 
@@ -115,7 +117,6 @@ fn parse_row(cells: [Text], columns: Columns, positions: Map<Text, Size>) -> Pla
       and is_written_as(result.trip.exit, cells[columns.exit].bytes.trim())
   }
 
-  if cells.any(cell => hides_a_trip(cell)) { fail Problem.hidden_trip }
   key = names.key(unicode.trim(cells[columns.name]))
   visitor = positions.get(key) else fail Problem.unknown_name
   (entry, exit) = (parse_day(cells[columns.entry].trim()), parse_day(cells[columns.exit].trim()))
@@ -129,11 +130,6 @@ fn parse_day(cell: Str) -> Day {
   date = Date.read(cell) else fail Problem.bad_date
   if not records.is_real_date(date) { fail Problem.bad_date }
   date.day_number()
-}
-
-// As in the records, two stray quotes can make a row part of another's cell. It has two dates then.
-fn hides_a_trip(text: Str) -> Bool {
-  records.swallowed_cells(text).count(part => Date.read(part) is not none) >= 2
 }
 
 fn column(reader: csv.Reader, name: Str) -> Size {

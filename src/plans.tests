@@ -94,8 +94,17 @@ test "no mix of quotes and line endings swallows a row of plans that are accepte
   expect swallowing_file(turn, stray_quotes.parts_of(slips)) == none
 }
 
-test "a note may have several lines, and mention dates" {
-  note = each("Promised on\n2026-12-01", "Was 2027-01-01 to 2027-01-09,\nthen moved")
+test "a note with a comma and a line break is refused" {
+  note = "\"Was 2027-01-01 to 2027-01-09,{each("\n", "\r", "\r\n")}then moved\""
+  (text, line) = each(
+    ("visitor,entry,exit,note\nBo,2027-03-01,2027-03-09,{note}\n", 2),
+    ("visitor,entry,exit,{note}\n", 1),
+  )
+  expect read(text) fails quotes.OpenQuote { line, sign: :in_one_cell }
+}
+
+test "a note may have several lines or a comma, and mention dates" {
+  note = each("Promised on\n2026-12-01", "2027-01-01\n2027-01-09", "2027-01-01,2027-01-09")
   expect read("visitor,entry,exit,note\nBo,2027-03-01,2027-03-09,\"{note}\"\n").size == 1
 }
 

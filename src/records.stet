@@ -4,6 +4,7 @@ import time { Date }
 import unicode
 import ./names
 import ./old_counter { Crossing, Direction }
+import ./quotes
 import ./roster { Roster, Row, Visitor }
 
 pub table Problem | message: Str {
@@ -13,7 +14,6 @@ pub table Problem | message: Str {
   bad_date        | "the date must be a real one, written as YYYY-MM-DD"
   bad_direction   | "the direction must be entry or exit"
   wrong_cells     | "the row has a date and a direction, but not in their own columns"
-  hidden_record   | "a quote is left open, and takes in a record from a later line"
 }
 
 pub data InvalidRow { line: Int, problem: Problem }
@@ -63,9 +63,9 @@ pub fn parse(text: Str) -> List<Visitor> {
       and are_read_from(gathered.rows, lines_of(text)[1..], columns)
   }
 
+  quotes.check_header(text)
   var reader = csv.named_reader(text, ',')
   proof csv.table_splits_at_first_record(reader.names, csv.without_bom(text, true), ',')
-  if hides_a_record(reader.names.join(",")) { fail InvalidRow { line: 1, problem: :hidden_record } }
   reader.rename_columns(name => name.trim().lower_ascii())
   columns = Columns {
     name: column(reader, "visitor"),
@@ -73,7 +73,9 @@ pub fn parse(text: Str) -> List<Visitor> {
     direction: column(reader, "direction"),
   }
 
-  read_rows(edit reader, columns).by_key.values()
+  gathered = read_rows(edit reader, columns)
+  quotes.check_joined_lines(text, max(columns.name, max(columns.date, columns.direction)))
+  gathered.by_key.values()
 }
 
 fn read_rows(edit reader: csv.Reader, columns: Columns) -> Roster {
@@ -84,7 +86,7 @@ fn read_rows(edit reader: csv.Reader, columns: Columns) -> Roster {
   claim if succeeds { are_read_from(result.rows, lines, columns) }
 
   var gathered = Roster()
-  while reader.next() {
+  while quotes.next_row(edit reader) {
     invariant csv.table_of(reader.remaining(), ',') == lines[gathered.rows.size..]
     invariant are_read_from(gathered.rows, lines[..gathered.rows.size], columns)
 
@@ -109,7 +111,6 @@ fn parse_row(cells: [Text], columns: Columns) -> Row {
       )
   }
 
-  if cells.any(cell => hides_a_record(cell)) { fail Problem.hidden_record }
   crossing = parse_crossing(cells[columns.date].trim(), cells[columns.direction].trim())
   if crossing is none and holds_a_record(cells) { fail Problem.wrong_cells }
   row = Row(unicode.trim(cells[columns.name]), crossing)
@@ -131,22 +132,6 @@ fn holds_a_record(cells: [Text]) -> Bool {
   parts = cells.flat_map(cell => cell.split_in(separators).map(part => unicode.trim(part)))
   parts.any(part => Date.read(part) is some(date) and is_real_date(date))
     and parts.any(part => Direction.from_name(part.lower_ascii()) is not none)
-}
-
-// Two stray quotes, such as ditto marks, make valid CSV in which the lines between them are one
-// cell. A real note may have several lines too, so this looks for a record's date and direction in
-// it.
-fn hides_a_record(text: Str) -> Bool {
-  parts = swallowed_cells(text)
-  parts.any(part => Date.read(part) is not none)
-    and parts.any(part => Direction.from_name(part) is not none)
-}
-
-// The cells that a cell would have been without its quotes, if it has several lines.
-pub fn swallowed_cells(text: Str) -> List<Text> {
-  if not text.has('\n') { return [] }
-
-  text.replace("\n", ",").split(',').map(part => part.trim().lower_ascii())
 }
 
 fn column(reader: csv.Reader, name: Str) -> Size {

@@ -241,7 +241,7 @@ test "ditto marks don't swallow a trip with no exit" {
     Ana,2027-01-30,exit,"
     Ana,2027-02-01,entry,"
     """
-  expect parse(text) fails InvalidRow { line: 3, problem: :hidden_record }
+  expect parse(text) fails quotes.OpenQuote { line: 3, sign: :in_one_cell }
 }
 
 test "wherever a quote is left open, it never takes in a later record" {
@@ -299,11 +299,39 @@ test "no mix of quotes and line endings swallows a row of records that are accep
   expect swallowing_file(has_crossings, turn, stray_quotes.parts_of(slips)) == none
 }
 
-test "a heading or a note may have several lines, and mention a crossing" {
-  note =
-    each("Seen twice,\nby A, B and C", "Asked about her exit\non 2026-01-09", "2026-01-09,exit")
-  expect parse("visitor,date,direction,\"Staff\nnote\"\nAna,2026-01-01,entry,\"{note}\"\n")
-    == [Visitor { name: "Ana", crossings: [enters("2026-01-01")] }]
+test "a heading or a note may have several lines or a comma, and mention a crossing" {
+  note = each("Asked about her exit\non 2026-01-09", "2026-01-09\rexit", "2026-01-09,exit")
+  port = each("", ",\"Port, gate\"")
+  expect parse(
+    "visitor,date,direction,\"Staff\nnote\"{port}\nAna,2026-01-01,entry,\"{note}\"{port}\n"
+  ) == [Visitor { name: "Ana", crossings: [enters("2026-01-01")] }]
+}
+
+test "a cell with a comma and a line break is refused, on the line where its row begins" {
+  cell = "\"Seen twice,{each("\n", "\r", "\r\n")}by A, B and C\""
+  above = "visitor,date,direction,note\nBo,,,\"two\nlines\"\n"
+  (text, line) = each(
+    ("{above}Ana,,,{cell}\n", 4),
+    ("{above}{cell},,,\n", 4),
+    ("{above}Ana,{cell}\n", 4),
+    ("{above}Ana,,,{cell},,\n", 4),
+    ("visitor,date,direction,{cell}\n", 1),
+    ("\n\nvisitor,{cell},entry,entry\n", 3),
+  )
+  expect parse(text) fails quotes.OpenQuote { line, sign: :in_one_cell }
+}
+
+test "a header and rows that may all be joined lines are refused, but not if one can't be" {
+  joined = """
+    visitor,date,direction,"note
+    Emi Sato",,,
+    Ana,2026-10-01,entry,"
+    Ana",2026-12-20,entry,
+
+    """
+  expect parse(joined) fails quotes.OpenQuote { line: 1, sign: :in_every_row }
+  expect parse("{joined}Bo,,,,,,\n").size == 2
+  expect parse("visitor,date,\"Staff\nnote\",direction,port\nBo,,\"two\nlines\",,\n").size == 1
 }
 
 test "the header is required" {

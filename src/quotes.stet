@@ -1,0 +1,59 @@
+// Finds stray quotes in the records and the plans. Two of them, such as ditto marks, make valid CSV
+// in which the lines between them are one cell, so that one row swallows the next.
+import csv
+
+pub table Sign | message: Str {
+  in_one_cell  | "a quote may be left open, since a cell has both a comma and a line break"
+  in_every_row | "a quote may be left open, since a column has a line break in every row"
+}
+
+// The row begins on this line.
+pub data OpenQuote { line: Int, sign: Sign }
+
+fn has_line_break(cell: Str) -> Bool { cell.has('\n') or cell.has('\r') }
+
+fn check_row(reader: csv.Reader) {
+  if reader.row.any(cell => cell.has(',') and has_line_break(cell)) {
+    fail OpenQuote { line: reader.line, sign: :in_one_cell }
+  }
+}
+
+pub fn check_header(text: Str) {
+  var reader = csv.reader(text, ',')
+  _ = next_row(edit reader)
+}
+
+// Reads and checks the next row, or returns false if there is none.
+pub fn next_row(edit reader: csv.Reader) -> Bool {
+  has_row = reader.next() catch e {
+    // Quotes in different columns change the row's width too, but they're what staff have to mend.
+    if e.kind is :wrong_cell_count { check_row(reader) }
+    fail e
+  }
+
+  if has_row { check_row(reader) }
+  has_row
+}
+
+// Quotes in one line's last cell and the next line's first have no comma between them. The row that
+// they make is too wide, unless the header and all the other rows are joined in the same way. The
+// header's first line then has all the columns that are needed, up to `last_needed`.
+pub fn check_joined_lines(text: Str, last_needed: Size) {
+  var reader = csv.reader(text, ',')
+  if not reader.next() { return }
+
+  // Lines with `commas` commas each would be joined in the column of that number.
+  (line, last) = (reader.line, reader.row.size - 1)
+  var joins = List<Size>()
+  for commas in last_needed..last {
+    if commas > 0 and last % commas == 0 and has_line_break(reader.row[commas]) {
+      joins.push(commas)
+    }
+  }
+
+  while not joins.is_empty() and reader.next() {
+    joins.retain(column => reader.row.get(column) is some(cell) and has_line_break(cell))
+  }
+
+  if not joins.is_empty() { fail OpenQuote { line, sign: :in_every_row } }
+}
