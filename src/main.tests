@@ -223,6 +223,9 @@ test "the whole report matches a slow model" (
   })
 }
 
+const advice =
+  "use --today, and list that trip first, with an exit between today and its last permitted day"
+
 // The plans are both in plans.csv and on standard input.
 fn expect_plans(recorded: Str, planned: Str, options: Str, expected: CommandResult) {
   with_tool(() => {
@@ -403,6 +406,7 @@ test "a trip is undecided by the records and its own entry, and the plans may co
 
     Dana Novak, 2027-03-01 to 2027-03-05 (5 days): undecided
       To resolve   the entry on 2026-03-09 has no exit record
+      Still here?  {advice}
       Old counter  approved
       MISJUDGED    the old counter gives a verdict though a record is missing
 
@@ -772,6 +776,7 @@ test "a trip is under way from its first day, but only if the records have its e
 
     Dara Quinn, 2027-01-02 to 2027-01-20 (19 days): undecided
       To resolve   the entry on 2027-01-03 has no exit record
+      Still here?  {advice}
       Old counter  approved
       MISJUDGED    the old counter gives a verdict though a record is missing
 
@@ -795,6 +800,7 @@ test "without --today, a trip that's under way is undecided" with scenarios {
 
     Cy Okafor, 2026-12-20 to 2027-01-28 (40 days): undecided
       To resolve    the entry on 2026-12-20 has no exit record
+      Still here?   {advice}
       Days in 2026  old 30, new undecided
       Old counter   approved
       MISJUDGED     the old counter gives a verdict though a record is missing
@@ -992,4 +998,65 @@ test "honest notes and names in any script are accepted" with scenarios {
 
     """
   expect_plans(recorded, "", stay_in_march, CommandResult { stdout })
+}
+
+test "staff are told what to do if a visitor may still be here" with scenarios {
+  recorded = """
+    visitor,date,direction
+    Cy Okafor,2026-10-01,entry
+    Cy Okafor,2026-10-30,exit
+    Cy Okafor,2026-12-20,entry
+    Dana Novak,2026-03-09,entry
+    Dana Novak,2026-12-28,entry
+    """
+  planned = """
+    visitor,entry,exit
+    Cy Okafor,2027-02-20,2027-03-11
+    Cy Okafor,2026-12-20,2027-02-28
+    Cy Okafor,2028-02-20,2028-03-11
+    Dana Novak,2026-12-28,2027-01-10
+    Dana Novak,2027-04-01,2027-04-05
+    """
+  stdout = """
+    Limits: 90 days in any 180
+
+    Cy Okafor, 2027-02-20 to 2027-03-11 (20 days): undecided
+      To resolve    the entry on 2026-12-20 has no exit record
+      Still here?   {advice}
+      Days in 2026  old 30, new undecided
+      Old counter   approved
+      MISJUDGED     the old counter gives a verdict though a record is missing
+
+    Cy Okafor, 2026-12-20 to 2027-02-28 (71 days): refused
+      Last permitted day  2027-02-17 (60 days)
+      Limited by          90 days in any 180
+      Days left           41
+      Count on entry day  31 of 90 days in any 180
+      Days in 2026        old 30, new 30
+      Old counter         approved
+      MISJUDGED           the old counter approves a stay that breaks a limit
+
+    Cy Okafor, 2028-02-20 to 2028-03-11 (21 days): undecided
+      To resolve    the entry on 2026-12-20 has no exit record
+      Still here?   {advice}
+      Days in 2026  old 30, new undecided
+      Old counter   approved
+      MISJUDGED     the old counter gives a verdict though a record is missing
+
+    Dana Novak, 2026-12-28 to 2027-01-10 (14 days): undecided
+      To resolve   the entry on 2026-03-09 has no exit record
+      Old counter  approved
+      MISJUDGED    the old counter gives a verdict though a record is missing
+
+    Dana Novak, 2027-04-01 to 2027-04-05 (5 days): undecided
+      To resolve   the entry on 2026-03-09 has no exit record
+      To resolve   the entry on 2026-12-28 has no exit record
+      Still here?  {advice}
+      Old counter  approved
+      MISJUDGED    the old counter gives a verdict though a record is missing
+
+    The old counter misjudges 5 of 5 trips.
+
+    """
+  expect_plans(recorded, planned, "{plan_options} --today 2027-01-07", CommandResult { stdout })
 }
