@@ -1,6 +1,6 @@
 // These run the real main, and the real Python module, on a simulated machine.
 import server/scenarios { CommandResult, run_command }
-import ./model
+import ./model { advice }
 import ./old_counter { Crossing, OldCounter }
 import ./samples { day, rolling }
 
@@ -222,9 +222,6 @@ test "the whole report matches a slow model" (
     expect run_command(command, input: recorded) == CommandResult { stdout: expected }
   })
 }
-
-const advice =
-  "use --today, and list that trip first, with an exit between today and its last permitted day"
 
 // The plans are both in plans.csv and on standard input.
 fn expect_plans(recorded: Str, planned: Str, options: Str, expected: CommandResult) {
@@ -555,7 +552,8 @@ fn expect_as_modeled(
     planned.add("{names[at].lower_ascii()},{first},{last}\n")
 
     title = "{names[at]}, {first} to {last} ({(trip.exit - trip.entry + 1).with_noun("day")})"
-    section = model.section(title, histories[at], limits, trip, approved[at], today)
+    section =
+      model.section(title, histories[at], limits, trip, approved[at], today, is_in_plans: true)
     if section.is_approved { approved[at].push(trip) }
     if section.is_misjudged { misjudged += 1 }
     if section.is_misjudged or not only_misjudged { stdout.add("\n{section.text}") }

@@ -156,6 +156,9 @@ fn pair_up(crossings: [Crossing]) -> (List<Trip>, List<Text>) {
   (trips, gaps)
 }
 
+pub const advice =
+  "use --today, and list that trip first, with an exit between today and its last permitted day"
+
 pub data Section { text: Text, is_approved: Bool, is_misjudged: Bool }
 
 // One block of the report. The crossings are in the order in which they happened.
@@ -166,6 +169,7 @@ pub fn section(
   planned: Trip,
   approved: [Trip] = [],
   today: Int? = none,
+  is_in_plans: Bool = false,
 ) -> Section {
   last_entry = if crossings.last() is some(record) and record.direction is :entry {
     record.date.day_number()
@@ -178,11 +182,16 @@ pub fn section(
     and today is some(number)
     and planned.entry <= number <= planned.exit
     and not is_taken
-  (trips, gaps) = pair_up(crossings[..crossings.size - Int(is_under_way or is_taken)])
+  considered = crossings[..crossings.size - Int(is_under_way or is_taken)]
+  (trips, gaps) = pair_up(considered)
   was_approved = old_approves(trips, limits, planned)
   var rows = List<(Text, Text)>(), faults = List<Text>(), verdict: Str = "undecided"
   if not gaps.is_empty() {
     for gap in gaps { rows.push(("To resolve", gap)) }
+    if is_in_plans and last_entry is not none and considered.size == crossings.size {
+      rows.push(("Still here?", advice))
+    }
+
     faults.push("gives a verdict though a record is missing")
   } else if crossings.last() is some(last) and last.date.day_number() > planned.entry {
     rows.push(("To resolve", "the records run to {last.date}, after the planned entry"))

@@ -17,7 +17,8 @@ pub data YearCount { year: Year, old_days: Int, new_days: Int? }
 pub data Review {
   situation: ProofOnly<Situation>,
   answer: Answer,
-  days_left: DaysLeft? = none,  // for a row that's under way
+  days_left: DaysLeft? = none,     // for a row that's under way
+  lists_last_entry: Bool = false,  // The last record is an entry, and a row of the plans lists it.
   old_approves: Bool,
   years: List<YearCount>,
 }
@@ -31,6 +32,7 @@ pub fn of_visitor(crossings: [Crossing], question: Question) -> Review {
   claim if succeeds {
     answer.has_right_details(result.answer, result.situation.paired, question, [])
       and result.days_left is none
+      and not result.lists_last_entry
   }
 
   claim if succeeds {

@@ -26,6 +26,16 @@ pub proof fn approved_trips_can_all_be_taken(situation: Situation, limits: [Limi
   }
 }
 
+// The last record is an entry, and the answer lists it, at the end of all that have no partner. Its
+// date alone wouldn't tell it from an earlier entry on that day.
+spec fn has_last_entry_as_gap(found: Answer, ordered: [Crossing]) -> Bool {
+  ordered.last() is some(last)
+    and last.direction is :entry
+    and found is :missing_records(gaps)
+    and gaps == pairing.gaps_in(ordered, ordered.size)
+    and gaps.last() == pairing.Gap.no_exit(last.date)
+}
+
 // The answer is settled by the visitor's own records, today's date and the trips that they listed
 // above it.
 pub spec fn is_judged(
@@ -47,6 +57,7 @@ pub spec fn is_judged(
     and under_way.has_right_days_left(
       found.days_left, found.answer, found.situation, approved, planned,
     )
+    and found.lists_last_entry == has_last_entry_as_gap(found.answer, pairing.in_order(crossings))
 }
 
 pub spec fn are_judged(
