@@ -1,9 +1,7 @@
 # Notes
 
 ## Open questions
-1. Should a coming trip be answered if it's listed above the row that's under way? It stays undecided, since by rule 7 no row changes the answer to one above it.
-2. Should coming trips be answered if the row that's under way is refused? They stay undecided until a row for that entry is approved, since nobody knows when the visitor will leave. Counting too few days would break rule 2, and counting the whole refused trip would break rule 3.
-3. Is it right to refuse a file whose header and rows all have a line break in one middle column? The rule about a comma and a line break isn't enough for rule 11. A header that ends in `"note`, above `Ana",2026-12-20,entry,`, swallows that row with no comma in the cell. So such a file is refused too, as described below.
+1. Is it right to refuse a file whose header and rows all have a line break in one middle column? The rule about a comma and a line break isn't enough for rule 11. A header that ends in `"note`, above `Ana",2026-12-20,entry,`, swallows that row with no comma in the cell. So such a file is refused too, as described below.
 
 ## Rules that must always hold
 1. A day counts once, even when someone leaves and returns on it.
@@ -44,3 +42,4 @@
 - Of two approved trips with one entry day, "Limited by" gives the shorter first.
 - The whole plans file is checked, even the rows that `--visitor` leaves out. Plans with no rows give a report of 0 trips.
 - A row that's under way is undecided if an earlier record has no partner. It has no "Days left" then, and its own entry isn't listed as one to resolve.
+- With `--plans`, a block that lists the visitor's last record, an entry, as one to resolve has a "Still here?" line straight after it. No other block has one, not even one that says that the records run to that entry's date. The line changes no verdict, count or total.

@@ -1058,3 +1058,14 @@ test "staff are told what to do if a visitor may still be here" with scenarios {
     """
   expect_plans(recorded, planned, "{plan_options} --today 2027-01-07", CommandResult { stdout })
 }
+
+test "an earlier entry on the same day isn't taken for the visitor's last record" with scenarios {
+  listed = "  To resolve    the entry on 2026-12-20 has no exit record\n"
+  (options, expected) =
+    each(("--today 2027-01-07", listed), ("", "{listed}{listed}  Still here?   {advice}\n"))
+  with_tool(() => {
+    scenarios.write_file("records.csv", "{cy}\nCy Okafor,2026-12-20,entry\n")
+    text = run_command("records.csv --plans - --yearly 90 {options}", input: cys_trip).stdout
+    expect text.contains("undecided\n{expected}  Days in 2026")
+  })
+}

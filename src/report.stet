@@ -9,6 +9,9 @@ import ./pairing { Gap }
 import ./review { Review, YearCount }
 import ./under_way { DaysLeft }
 
+const still_here_advice =
+  "use --today, and list that trip first, with an exit between today and its last permitted day"
+
 pub fn heading(question: Question) -> Text {
   planned = question.planned
   "Planned stay: {days(planned.length())}, {describe_trip(planned)}\n"
@@ -35,6 +38,9 @@ fn block(title: Str, found: Review, entry: Day) -> Text {
       row("To resolve", "the records run to {date(exit)}, after the planned entry"),
     ]
   }
+
+  // That entry is listed last. Its exit may not have happened yet.
+  if found.lists_last_entry { rows.push(row("Still here?", still_here_advice)) }
 
   for count in found.years { rows.push(year_row(count)) }
   rows.push(row("Old counter", found.old_verdict().name))

@@ -29,11 +29,33 @@ pub proof fn approved_trips_can_all_be_taken(situation: Situation, limits: [Limi
 // The last record is an entry, and the answer lists it, at the end of all that have no partner. Its
 // date alone wouldn't tell it from an earlier entry on that day.
 spec fn has_last_entry_as_gap(found: Answer, ordered: [Crossing]) -> Bool {
+  opaque
+
   ordered.last() is some(last)
     and last.direction is :entry
     and found is :missing_records(gaps)
     and gaps == pairing.gaps_in(ordered, ordered.size)
     and gaps.last() == pairing.Gap.no_exit(last.date)
+}
+
+proof fn last_entry_is_listed_unless_explained(
+  found: Answer,
+  ordered: [Crossing],
+  today: Day?,
+  situation: Situation,
+  question: Question,
+  approved: [Trip],
+) {
+  require under_way.is_situation_of(ordered, today, situation),
+    under_way.has_right_details(found, situation, question, approved)
+  claim has_last_entry_as_gap(found, ordered)
+    == (ordered.last()?.direction == :entry
+      and not (situation.open is some(open)
+        and (open.starts(question.planned) or any trip in approved { open.starts(trip) })))
+
+  if ordered.last()?.direction == :entry {
+    pairing.last_entry_closes_no_gap(ordered, ordered.size - 1)
+  }
 }
 
 // The answer is settled by the visitor's own records, today's date and the trips that they listed
@@ -133,6 +155,9 @@ pub fn of_trips(
 
   pairs = OldCounter.pair(crossings)
   situation = Situation(crossings, pairs, today)
+  ends_with_entry = pairs.last() is some(last) and last.exit is none
+  spec ordered = pairing.in_order(crossings)
+  proof pairing.last_pair_has_last_record(pairs, ordered)
   old_days = OldCounter.days_by_year(pairs)
   years = count_years(situation.paired, old_days)
   earlier_years = if situation.open is some(open) {
@@ -159,14 +184,20 @@ pub fn of_trips(
 
     proof approved_trips_can_all_be_taken(situation, limits, trips[..at])
     prove trips[..at + 1][..at] == trips[..at]
-    found = situation.judge(Question { limits: copy limits, planned }, approved)
+    question = Question { limits: copy limits, planned }
+    found = situation.judge(question, approved)
+    proof last_entry_is_listed_unless_explained(
+      found, ordered, today, situation, question, approved,
+    )
     is_approved = found.verdict() is :approved
+    has_all_records = situation.explained(approved, planned) is none
     reviews.push(Review {
       situation: proof_only(situation),
       days_left: situation.days_left(found, approved, planned),
+      lists_last_entry: ends_with_entry and has_all_records,
       answer: found,
       old_approves: old_verdicts.get(at) else panic("Python gives a verdict for each stay"),
-      years: if situation.explained(approved, planned) is none { years } else { earlier_years },
+      years: if has_all_records { years } else { earlier_years },
     })
 
     if is_approved { approved.push(planned) }
