@@ -105,17 +105,6 @@ pub proof fn earlier_pairs_are_faithful(pairs: [Pair], ordered: [Crossing]) {
 pub proof fn last_pair_has_last_record(pairs: [Pair], ordered: [Crossing]) {
   require is_faithful(pairs, ordered)
   claim (pairs.last() is some(last) and last.exit is none) == (ordered.last()?.direction == :entry)
-
-  if not pairs.is_empty() { records_around(pairs, pairs.size - 1) }
-}
-
-// An entry at the end is no partner for any record before it.
-pub proof fn last_entry_closes_no_gap(ordered: [Crossing], count: Int) {
-  require ordered.last()?.direction == :entry, count < ordered.size
-  claim gaps_in(ordered, count) == gaps_in(ordered[..ordered.size - 1], count)
-  decreases count
-
-  if count > 0 { last_entry_closes_no_gap(ordered, count - 1) }
 }
 
 proof fn trips_are_balanced(ordered: [Crossing], trips: [Trip]) {

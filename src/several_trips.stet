@@ -52,10 +52,6 @@ proof fn last_entry_is_listed_unless_explained(
     == (ordered.last()?.direction == :entry
       and not (situation.open is some(open)
         and (open.starts(question.planned) or any trip in approved { open.starts(trip) })))
-
-  if ordered.last()?.direction == :entry {
-    pairing.last_entry_closes_no_gap(ordered, ordered.size - 1)
-  }
 }
 
 // The answer is settled by the visitor's own records, today's date and the trips that they listed
