@@ -30,7 +30,7 @@
   - The hyphens are U+002D, U+2010 to U+2014, U+2212, U+FE63 and U+FF0D.
   - The invisible characters are those that Unicode calls default ignorable, and control characters that aren't space.
 - The records are refused if a name has no letter or digit, in any script. Apostrophes and invisible characters aren't letters.
-- A repeated row isn't merged. It shows up as a record with no partner, unless a day trip's entry and exit are both repeated in turn. That's two trips on one day, which the old counter miscounts.
+- A repeated row isn't merged. It shows up as a record with no partner, unless a day trip's entry and exit are both repeated in turn. That's two trips on one day, which the old counter miscounts. A repeated exit can also close an entry on its own day, as a day trip.
 - One row that can't be read stops the whole run, even a row of empty cells. Other columns are ignored, but no two may have the same heading.
 - A row whose own date and direction are empty is refused if it holds both a date and a direction elsewhere. Each has to be a whole cell, or a whole part of one between commas, semicolons or tabs, ignoring case and surrounding space.
 - Either file is refused if any cell, headings included, has both a comma and a line break (LF or CR), even if it's an honest note.

@@ -1,4 +1,6 @@
 # Reviews
+Bugs 1 to 3 and point 9 have since been fixed. So has point 10, apart from 山田 太郎 and 山田太郎. The rows
+of points 2 to 4 stay undecided, and now say what to do.
 
 ## 2027-01-07, after `--today`
 Two bugs, both in reading the records. None was found in the counting or in `--today`.
