@@ -1069,3 +1069,170 @@ test "an earlier entry on the same day isn't taken for the visitor's last record
     expect text.contains("undecided\n{expected}  Days in 2026")
   })
 }
+
+test "--misjudged shows a miscount and a missing record, but not a stay that isn't the next"
+    with scenarios {
+  recorded = """
+    visitor,date,direction
+    Ana Ruiz,2027-01-01,entry
+    Ana Ruiz,2027-01-05,exit
+    Ana Ruiz,2027-01-05,entry
+    Ana Ruiz,2027-01-10,exit
+    Bo Lindqvist,2026-11-02,exit
+    Dana Novak,2027-02-25,entry
+    Dana Novak,2027-03-03,exit
+    Emi Sato,,
+    """
+  stdout = """
+    Planned stay: 10 days, 2027-03-01 to 2027-03-10
+    Limits: 90 days per calendar year; 20 days per calendar year
+
+    Ana Ruiz: approved
+      Last permitted day  2027-03-10 (10 days)
+      Limited by          20 days per calendar year
+      Earliest entry      2027-03-01
+      Count on entry day  11 of 90 days per calendar year; 11 of 20 days per calendar year
+      Days in 2027        old 11, new 10
+      Old counter         refused
+      MISJUDGED           the old counter refuses a stay that the limits allow, and miscounts 2027
+
+    Bo Lindqvist: undecided
+      To resolve   the exit on 2026-11-02 has no entry record
+      Old counter  approved
+      MISJUDGED    the old counter gives a verdict though a record is missing
+
+    The old counter misjudges 2 of 4 histories.
+
+    """
+  command = "- --entry 2027-03-01 --days 10 --yearly 90 --yearly 20 --misjudged"
+  with_tool(() => {
+    expect run_command(command, input: recorded) == CommandResult { stdout }
+  })
+}
+
+test "only the last --visitor counts" with scenarios {
+  recorded = """
+    visitor,date,direction
+    Ana,,
+    Bo,2027-01-01,entry
+    Bo,2027-01-10,exit
+    """
+  stdout = """
+    Planned stay: 21 days, 2027-03-01 to 2027-03-21
+    Limits: 10 days per calendar year
+
+    Bo: refused
+      Last permitted day  none
+      Limited by          10 days per calendar year
+      Earliest entry      none for a stay this long
+      Count on entry day  11 of 10 days per calendar year
+      Days in 2027        old 10, new 10
+      Old counter         refused
+
+    The old counter misjudges 0 of 1 history.
+
+    """
+  options = "--entry 2027-03-01 --days 21 --yearly 10 --visitor Ana --visitor bo"
+  expect_plans(recorded, "", options, CommandResult { stdout })
+}
+
+test "a row that begins before the last entry only asks \"Still here?\" until that trip is approved"
+    with scenarios {
+  planned = """
+    visitor,entry,exit
+    Cy Okafor,2026-11-10,2026-11-14
+    Cy Okafor,2026-12-20,2027-01-07
+    Cy Okafor,2026-11-10,2026-11-14
+    """
+  stdout = """
+    Limits: 90 days in any 180
+
+    Cy Okafor, 2026-11-10 to 2026-11-14 (5 days): undecided
+      To resolve    the entry on 2026-12-20 has no exit record
+      Still here?   {advice}
+      Days in 2026  old 30, new undecided
+      Old counter   approved
+      MISJUDGED     the old counter gives a verdict though a record is missing
+
+    Cy Okafor, 2026-12-20 to 2027-01-07 (19 days): approved
+      Last permitted day  2027-02-17 (60 days)
+      Limited by          90 days in any 180
+      Days left           41
+      Count on entry day  31 of 90 days in any 180
+      Days in 2026        old 30, new 30
+      Old counter         approved
+
+    Cy Okafor, 2026-11-10 to 2026-11-14 (5 days): undecided
+      To resolve    the records run to 2026-12-20, after the planned entry
+      Days in 2026  old 30, new 30
+      Old counter   approved
+
+    The old counter misjudges 1 of 3 trips.
+
+    """
+  expect_plans(cy, planned, "{plan_options} --today 2027-01-07", CommandResult { stdout })
+}
+
+test "an approved trip that was never taken still counts" with scenarios {
+  planned = """
+    visitor,entry,exit
+    Emi Sato,2026-10-01,2026-12-19
+    Emi Sato,2027-02-01,2027-02-20
+    """
+  stdout = """
+    Limits: 90 days in any 180
+
+    Emi Sato, 2026-10-01 to 2026-12-19 (80 days): approved
+      Last permitted day  2026-12-29 (90 days)
+      Limited by          90 days in any 180
+      Earliest entry      2026-10-01
+      Count on entry day  1 of 90 days in any 180
+      Old counter         approved
+
+    Emi Sato, 2027-02-01 to 2027-02-20 (20 days): refused
+      Last permitted day  2027-02-10 (10 days)
+      Limited by          90 days in any 180
+      Earliest entry      2027-03-20
+      Count on entry day  81 of 90 days in any 180
+      Old counter         approved
+      MISJUDGED           the old counter approves a stay that breaks a limit
+
+    The old counter misjudges 1 of 2 trips.
+
+    """
+  expect_plans(emi, planned, "{plan_options} --today 2027-01-07", CommandResult { stdout })
+}
+
+test "plans with no rows give a report of no trips" with scenarios {
+  stdout = "Limits: 90 days in any 180\n\nThe old counter misjudges 0 of 0 trips.\n"
+  expect_plans(emi, "visitor,entry,exit\n", plan_options, CommandResult { stdout })
+}
+
+test "the records are checked before the plans, and their file isn't named" with scenarios {
+  recorded = "visitor,date,direction\nAna,,\n,,\n"
+  planned = "visitor,entry,exit\nAna,2027-03-10,2027-03-01\n"
+  expect_plans(recorded, planned, plan_options, refusal(1, "line 3: the visitor has no name"))
+}
+
+test "a row of the plans is checked even if --visitor leaves it out" with scenarios {
+  recorded = "visitor,date,direction\nAna,,\nBo,,\n"
+  planned = "visitor,entry,exit\nAna,2027-03-01,2027-03-10\nBo,2027-03-10,2027-03-01\n"
+  expected = refusal(1, "standard input: line 3: the exit is before the entry")
+  expect_plans(recorded, planned, "--plans - --rolling 90/180 --visitor Ana", expected)
+}
+
+test "a stray quote in the header doesn't swallow the only planned trip" with scenarios {
+  planned = "visitor,entry,exit,\"note\nAna\",2027-03-01,2027-03-30,\n"
+  message = "a quote may be left open, since a column has a line break in every row"
+  expected = refusal(1, "plans.csv: line 1: {message}")
+  expect_plans("visitor,date,direction\nAna,,\n", planned, plan_options, expected)
+}
+
+test "a header that lacks a column is told which ones its file needs" with scenarios {
+  needs = "line 1: the header needs the columns"
+  (recorded, planned, message) = each(
+    ("visitor,date\n", one_trip, "{needs} visitor, date and direction"),
+    (emi, "visitor,entry\n", "plans.csv: {needs} visitor, entry and exit"),
+  )
+  expect_plans(recorded, planned, plan_options, refusal(1, message))
+}
