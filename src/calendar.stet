@@ -12,6 +12,14 @@ pub type DayCount = Int where 0 <= it <= total_days
 
 pub fn date(day: Day) -> Date { Date.from_day_number(day) }
 
+// Python's dates, which the old module uses, have no year 0.
+pub fn is_real_date(date: Date) -> Bool { date.year >= 1 }
+
+pub fn read_date(text: Str) -> Date? {
+  found = try Date.read(text)
+  if is_real_date(found) { found } else { none }
+}
+
 pub spec fn year_of(day: Int) -> Int { time.date_of_epoch_day(day).year }
 
 // The first of January on or before this day.

@@ -104,7 +104,7 @@ fn Options.question(self) -> Question {
   limits = @limits()
   entry = date.day_number()
   exit = entry + days - 1
-  if not records.is_real_date(date) or exit > calendar.last_day {
+  if not calendar.is_real_date(date) or exit > calendar.last_day {
     fail bad_usage("the planned stay must lie in the years 1 to 9999")
   }
 
@@ -141,7 +141,7 @@ fn Options.current_day(self) -> Day? {
   date = try @today
   if times_given("--today") > 1 { fail bad_usage("--today was given twice") }
   if @plans is none { fail bad_usage("--today can only be given with --plans") }
-  if not records.is_real_date(date) { fail bad_usage("--today must lie in the years 1 to 9999") }
+  if not calendar.is_real_date(date) { fail bad_usage("--today must lie in the years 1 to 9999") }
   date.day_number()
 }
 

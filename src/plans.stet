@@ -127,8 +127,7 @@ fn parse_row(cells: [Text], columns: Columns, positions: Map<Text, Size>) -> Pla
 fn parse_day(cell: Str) -> Day {
   claim if succeeds { is_written_as(result, cell) }
 
-  date = Date.read(cell) else fail Problem.bad_date
-  if not records.is_real_date(date) { fail Problem.bad_date }
+  date = calendar.read_date(cell) else fail Problem.bad_date
   date.day_number()
 }
 

@@ -1,7 +1,8 @@
 // Reads the border records, a CSV file with the columns visitor, date and direction.
 import csv
-import time { Date }
+import time
 import unicode
+import ./calendar
 import ./names
 import ./old_counter { Crossing, Direction }
 import ./quotes
@@ -17,9 +18,6 @@ pub table Problem | message: Str {
 }
 
 pub data InvalidRow { line: Int, problem: Problem }
-
-// Python's dates, which the old module uses, have no year 0.
-pub fn is_real_date(date: Date) -> Bool { date.year >= 1 }
 
 data Columns { name: Size, date: Size, direction: Size }
 
@@ -130,7 +128,7 @@ const separators = ascii_set(",;\t")
 // visitor's. A birth date, or a note such as "single entry", isn't enough to suspect that.
 fn holds_a_record(cells: [Text]) -> Bool {
   parts = cells.flat_map(cell => cell.split_in(separators).map(part => unicode.trim(part)))
-  parts.any(part => Date.read(part) is some(date) and is_real_date(date))
+  parts.any(part => calendar.read_date(part) is not none)
     and parts.any(part => Direction.from_name(part.lower_ascii()) is not none)
 }
 
@@ -145,8 +143,7 @@ fn parse_crossing(date_cell: Str, direction_cell: Str) -> Crossing? {
 
   if date_cell.is_empty() and direction_cell.is_empty() { return none }
 
-  date = Date.read(date_cell) else fail Problem.bad_date
-  if not is_real_date(date) { fail Problem.bad_date }
+  date = calendar.read_date(date_cell) else fail Problem.bad_date
   direction = Direction.from_name(direction_cell.lower_ascii()) else fail Problem.bad_direction
   Crossing { date, direction }
 }

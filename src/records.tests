@@ -1,3 +1,4 @@
+import time { Date }
 import ./samples { enters, leaves }
 import ./stray_quotes { Slips }
 
