@@ -5,7 +5,6 @@
 must only panic explicitly
 
 import cli
-import csv
 import io
 import system
 import time { Date }
@@ -15,11 +14,11 @@ import ./calendar { Day, DayCount }
 import ./history { Trip }
 import ./limit { Limit, Rolling, YearlyDays }
 import ./plans { Plan }
-import ./quotes
 import ./records
 import ./report
 import ./review
 import ./roster { Visitor }
+import ./sheet { InvalidRow }
 
 type StayLength = Int where 1 <= it <= calendar.total_days
 
@@ -56,6 +55,8 @@ table Exit      | code: u8 {
 }
 
 type Failure { exit: Exit, message: Text }
+
+fn bad_input(message: Str) -> Failure { Failure { exit: :bad_input, message } }
 
 fn bad_usage(message: Str) -> Failure { Failure { exit: :bad_usage, message } }
 
@@ -146,25 +147,16 @@ fn Options.current_day(self) -> Day? {
 }
 
 fn read_bytes(file: cli.FileOrDash) -> List<u8> {
-  io.reader_or_stdin(file.path()).read_all() catch e {
-    fail Failure { exit: :bad_input, message: "{e}" }
-  }
+  io.reader_or_stdin(file.path()).read_all() catch e { fail bad_input("{e}") }
 }
 
 fn read_visitors(file: cli.FileOrDash) -> List<Visitor> {
   bytes = read_bytes(file)
-  text = bytes.utf8() else fail Failure { exit: :bad_input, message: "the records aren't UTF-8" }
-  records.parse(text) catch e {
-    message = match e {
-      records.InvalidRow(row) => "line {row.line}: {row.problem.message}"
-      quotes.OpenQuote(row) => "line {row.line}: {row.sign.message}"
-      csv.ParseError(error) => "{error}"
-    }
-
-    fail Failure { exit: :bad_input, message }
-  }
+  text = bytes.utf8() else fail bad_input("the records aren't UTF-8")
+  records.parse(text) catch e { fail bad_input("{e}") }
 }
 
+// Unlike those about the records, these messages name their file.
 fn read_plans(file: cli.FileOrDash, visitors: [Visitor]) -> List<Plan> {
   claim if succeeds {
     every row in result { row.visitor < visitors.size }
@@ -172,20 +164,16 @@ fn read_plans(file: cli.FileOrDash, visitors: [Visitor]) -> List<Plan> {
 
   name = file.file()?.text() else "standard input"
   bytes = read_bytes(file)
-  text = bytes.utf8() else {
+  plans.parse(decode_rows(bytes), visitors) catch e { fail bad_input("{name}: {e}") }
+}
+
+fn decode_rows(bytes: [u8]) -> Str {
+  bytes.utf8() else {
     at = bytes.find_invalid_utf8() else panic("they aren't UTF-8")
-    line = bytes[..at].count(byte => byte == '\n') + 1
-    fail Failure { exit: :bad_input, message: "{name}: line {line}: the row isn't UTF-8" }
-  }
-
-  plans.parse(text, visitors) catch e {
-    message = match e {
-      plans.InvalidRow(row) => "{name}: line {row.line}: {row.problem.message}"
-      quotes.OpenQuote(row) => "{name}: line {row.line}: {row.sign.message}"
-      csv.ParseError(error) => "{name}: {error}"
+    fail InvalidRow {
+      line: bytes[..at].count(byte => byte == '\n') + 1,
+      reason: "the row isn't UTF-8",
     }
-
-    fail Failure { exit: :bad_input, message }
   }
 }
 

@@ -1,43 +1,35 @@
 // Reads the planned trips, a CSV file with the columns visitor, entry and exit.
-import csv
 import time { Date }
 import unicode
 import ./calendar { Day }
 import ./history { Trip }
 import ./names
-import ./quotes
-import ./records { lines_of }
 import ./roster { Visitor }
+import ./sheet { Columns, Sheet, lines_of }
 
-pub table Problem   | message: Str {
-  missing_column    | "the header needs the columns visitor, entry and exit"
+table Problem       | message: Str {
   unknown_name      | "the records have no visitor of that name"
   bad_date          | "the entry and exit must be real dates, written as YYYY-MM-DD"
   exit_before_entry | "the exit is before the entry"
 }
 
-pub data InvalidRow { line: Int, problem: Problem }
-
 // `visitor` is a position among the visitors of the records.
 pub data Plan { visitor: Size, trip: Trip }
-
-data Columns { name: Size, entry: Size, exit: Size }
-
-spec fn Columns.fit(self, width: Int) -> Bool { @name < width and @entry < width and @exit < width }
 
 spec fn is_written_as(day: Day, cell: [u8]) -> Bool {
   any date: Date { time.epoch_day(date) == day and cell == time.date_text(date) }
 }
 
 spec fn is_read_from(row: Plan, cells: [List<u8>], columns: Columns, visitors: [Visitor]) -> Bool {
-  columns.fit(cells.size)
+  [name, entry, exit] = columns
+  sheet.fit(columns, cells.size)
     and row.visitor < visitors.size
     and (any typed: Text {
-      typed.bytes == cells[columns.name]
+      typed.bytes == cells[name]
         and names.key(unicode.trim(typed)) == names.key(visitors[row.visitor].name)
     })
-    and is_written_as(row.trip.entry, cells[columns.entry].trim())
-    and is_written_as(row.trip.exit, cells[columns.exit].trim())
+    and is_written_as(row.trip.entry, cells[entry].trim())
+    and is_written_as(row.trip.exit, cells[exit].trim())
 }
 
 spec fn are_read_from(
@@ -54,45 +46,24 @@ spec fn are_read_from(
 pub fn parse(text: Str, visitors: [Visitor]) -> List<Plan> {
   // The rows are all the lines below the header, each once and in order.
   claim if succeeds {
-    last read_rows(_, columns, _) returned _
+    last Sheet.new returned file
       and lines_of(text).size > 0
-      and are_read_from(result, lines_of(text)[1..], columns, visitors)
+      and are_read_from(result, lines_of(text)[1..], file.columns, visitors)
   }
 
   claim if succeeds {
     every row in result { row.visitor < visitors.size }
   }
 
-  quotes.check_header(text)
-  var reader = csv.named_reader(text, ',')
-  proof csv.table_splits_at_first_record(reader.names, csv.without_bom(text, true), ',')
-  reader.rename_columns(name => name.trim().lower_ascii())
-  columns = Columns {
-    name: column(reader, "visitor"),
-    entry: column(reader, "entry"),
-    exit: column(reader, "exit"),
-  }
-
-  rows = read_rows(edit reader, columns, visitors)
-  quotes.check_joined_lines(text, max(columns.name, max(columns.entry, columns.exit)))
-  rows
-}
-
-fn read_rows(edit reader: csv.Reader, columns: Columns, visitors: [Visitor]) -> List<Plan> {
-  proved require columns.fit(reader.names.size),
-    not reader.is_exact(),
-    reader.separator_byte() == ','
-  spec lines = csv.table_of(old reader.remaining(), ',')
-  claim if succeeds { are_read_from(result, lines, columns, visitors) }
-
+  var file = Sheet(text, ["visitor", "entry", "exit"]), rows = List<Plan>()
+  spec lines = file.remaining()
   positions = positions_by_key(visitors)
-  var rows = List<Plan>()
-  while quotes.next_row(edit reader) {
-    invariant csv.table_of(reader.remaining(), ',') == lines[rows.size..]
-    invariant are_read_from(rows, lines[..rows.size], columns, visitors)
+  while file.next_row() {
+    invariant file.remaining() == lines[rows.size..]
+    invariant are_read_from(rows, lines[..rows.size], file.columns, visitors)
 
-    row = parse_row(reader.row, columns, positions) catch problem {
-      fail InvalidRow { line: reader.line, problem }
+    row = parse_row(file.cells(), file.columns, positions) catch problem {
+      fail file.invalid_row(problem.message)
     }
 
     rows.push(row)
@@ -110,18 +81,19 @@ fn positions_by_key(visitors: [Visitor]) -> Map<Text, Size> {
 }
 
 fn parse_row(cells: [Text], columns: Columns, positions: Map<Text, Size>) -> Plan {
-  proved require columns.fit(cells.size)
+  proved require sheet.fit(columns, cells.size)
   claim if succeeds {
-    positions.get(names.key(unicode.trim(cells[columns.name]))) == result.visitor
-      and is_written_as(result.trip.entry, cells[columns.entry].bytes.trim())
-      and is_written_as(result.trip.exit, cells[columns.exit].bytes.trim())
+    [name, entry, exit] = columns
+    positions.get(names.key(unicode.trim(cells[name]))) == result.visitor
+      and is_written_as(result.trip.entry, cells[entry].bytes.trim())
+      and is_written_as(result.trip.exit, cells[exit].bytes.trim())
   }
 
-  key = names.key(unicode.trim(cells[columns.name]))
-  visitor = positions.get(key) else fail Problem.unknown_name
-  (entry, exit) = (parse_day(cells[columns.entry].trim()), parse_day(cells[columns.exit].trim()))
-  if exit < entry { fail Problem.exit_before_entry }
-  Plan { visitor, trip: Trip { entry, exit } }
+  [name, entry, exit] = columns
+  visitor = positions.get(names.key(unicode.trim(cells[name]))) else fail Problem.unknown_name
+  (first, last) = (parse_day(cells[entry].trim()), parse_day(cells[exit].trim()))
+  if last < first { fail Problem.exit_before_entry }
+  Plan { visitor, trip: Trip { entry: first, exit: last } }
 }
 
 fn parse_day(cell: Str) -> Day {
@@ -129,9 +101,4 @@ fn parse_day(cell: Str) -> Day {
 
   date = calendar.read_date(cell) else fail Problem.bad_date
   date.day_number()
-}
-
-fn column(reader: csv.Reader, name: Str) -> Size {
-  reader.names.find_where(found => found == name)
-    else fail InvalidRow { line: 1, problem: :missing_column }
 }

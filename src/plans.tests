@@ -1,4 +1,7 @@
+import csv
+import ./quotes
 import ./samples { trip }
+import ./sheet { InvalidRow }
 import ./stray_quotes { Slips }
 
 const header = "visitor,entry,exit\n"
@@ -23,7 +26,7 @@ test "the header is required, and is enough" {
   expect read(header) == []
   expect read(each("", "visitor,entry\n", "visitor,date,direction\n")) fails InvalidRow {
     line: 1,
-    problem: :missing_column,
+    reason: "the header needs the columns visitor, entry and exit",
   }
 }
 
@@ -31,19 +34,19 @@ test "a row that can't be read is never skipped" {
   above = "{header}Bo,2027-01-01,2027-01-02\n"
   bad_date = each("", "2027-02-29", "1/2/2027", "0000-01-01")
   for dates in ["{bad_date},2027-03-01", "0001-01-01,{bad_date}"] {
-    expect read("{above}Bo,{dates}") fails InvalidRow { line: 3, problem: :bad_date }
+    expect read("{above}Bo,{dates}") fails InvalidRow { line: 3, reason: Problem.bad_date.message }
   }
 
   for name in ["Bob", "", "\u{200b}"] {
     expect read("{above}{name},2027-03-01,2027-03-02") fails InvalidRow {
       line: 3,
-      problem: :unknown_name,
+      reason: Problem.unknown_name.message,
     }
   }
 
   expect read("{above}Bo,2027-03-02,2027-03-01") fails InvalidRow {
     line: 3,
-    problem: :exit_before_entry,
+    reason: Problem.exit_before_entry.message,
   }
 
   expect read("{above}Bo,2027-03-01\n") fails csv.ParseError { line: 3, .. }

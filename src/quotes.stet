@@ -10,6 +10,10 @@ pub table Sign | message: Str {
 // The row begins on this line.
 pub data OpenQuote { line: Int, sign: Sign }
 
+pub OpenQuote is Shown {
+  fn text(self) -> Text { "line {@line}: {@sign.message}" }
+}
+
 fn has_line_break(cell: Str) -> Bool { cell.has('\n') or cell.has('\r') }
 
 fn check_row(reader: csv.Reader) {

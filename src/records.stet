@@ -1,38 +1,28 @@
 // Reads the border records, a CSV file with the columns visitor, date and direction.
-import csv
 import time
 import unicode
 import ./calendar
 import ./names
 import ./old_counter { Crossing, Direction }
-import ./quotes
 import ./roster { Roster, Row, Visitor }
+import ./sheet { Columns, Sheet, lines_of }
 
-pub table Problem | message: Str {
-  missing_column  | "the header needs the columns visitor, date and direction"
-  no_name         | "the visitor has no name"
-  no_letter       | "the visitor's name has no letter or digit"
-  bad_date        | "the date must be a real one, written as YYYY-MM-DD"
-  bad_direction   | "the direction must be entry or exit"
-  wrong_cells     | "the row has a date and a direction, but not in their own columns"
-}
-
-pub data InvalidRow { line: Int, problem: Problem }
-
-data Columns { name: Size, date: Size, direction: Size }
-
-// The cells of each line that isn't blank, beginning with the header.
-pub spec fn lines_of(text: [u8]) -> List<List<List<u8>>> {
-  csv.table_of(csv.without_bom(text, true), ',')
+table Problem   | message: Str {
+  no_name       | "the visitor has no name"
+  no_letter     | "the visitor's name has no letter or digit"
+  bad_date      | "the date must be a real one, written as YYYY-MM-DD"
+  bad_direction | "the direction must be entry or exit"
+  wrong_cells   | "the row has a date and a direction, but not in their own columns"
 }
 
 spec fn is_read_from(row: Row, cells: [List<u8>], columns: Columns) -> Bool {
-  columns.fit(cells.size)
+  [name, date, direction] = columns
+  sheet.fit(columns, cells.size)
     and (any typed: Text {
-      typed.bytes == cells[columns.name] and row.name == unicode.trim(typed)
+      typed.bytes == cells[name] and row.name == unicode.trim(typed)
     })
     and row.key == names.key(row.name)
-    and is_written_as(row.crossing, cells[columns.date].trim(), cells[columns.direction].trim())
+    and is_written_as(row.crossing, cells[date].trim(), cells[direction].trim())
 }
 
 spec fn is_written_as(found: Crossing?, date: [u8], direction: [u8]) -> Bool {
@@ -43,53 +33,35 @@ spec fn is_written_as(found: Crossing?, date: [u8], direction: [u8]) -> Bool {
   }
 }
 
-spec fn Columns.fit(self, width: Int) -> Bool {
-  @name < width and @date < width and @direction < width
-}
-
 spec fn are_read_from(rows: [Row], lines: [List<List<u8>>], columns: Columns) -> Bool {
   rows.size == lines.size and every at, row in rows { is_read_from(row, lines[at], columns) }
 }
 
 // Returns the visitors in the order in which they first appear.
 pub fn parse(text: Str) -> List<Visitor> {
-  // The rows that were gathered are all the lines below the header, each once and in order.
   claim if succeeds {
-    last read_rows(_, columns) returned gathered
-      and result == gathered.by_key.values()
-      and lines_of(text).size > 0
-      and are_read_from(gathered.rows, lines_of(text)[1..], columns)
+    last gather(text) returned gathered and result == gathered.by_key.values()
   }
 
-  quotes.check_header(text)
-  var reader = csv.named_reader(text, ',')
-  proof csv.table_splits_at_first_record(reader.names, csv.without_bom(text, true), ',')
-  reader.rename_columns(name => name.trim().lower_ascii())
-  columns = Columns {
-    name: column(reader, "visitor"),
-    date: column(reader, "date"),
-    direction: column(reader, "direction"),
-  }
-
-  gathered = read_rows(edit reader, columns)
-  quotes.check_joined_lines(text, max(columns.name, max(columns.date, columns.direction)))
-  gathered.by_key.values()
+  gather(text).by_key.values()
 }
 
-fn read_rows(edit reader: csv.Reader, columns: Columns) -> Roster {
-  proved require columns.fit(reader.names.size),
-    not reader.is_exact(),
-    reader.separator_byte() == ','
-  spec lines = csv.table_of(old reader.remaining(), ',')
-  claim if succeeds { are_read_from(result.rows, lines, columns) }
+fn gather(text: Str) -> Roster {
+  // The rows that were gathered are all the lines below the header, each once and in order.
+  claim if succeeds {
+    last Sheet.new returned file
+      and lines_of(text).size > 0
+      and are_read_from(result.rows, lines_of(text)[1..], file.columns)
+  }
 
-  var gathered = Roster()
-  while quotes.next_row(edit reader) {
-    invariant csv.table_of(reader.remaining(), ',') == lines[gathered.rows.size..]
-    invariant are_read_from(gathered.rows, lines[..gathered.rows.size], columns)
+  var file = Sheet(text, ["visitor", "date", "direction"]), gathered = Roster()
+  spec lines = file.remaining()
+  while file.next_row() {
+    invariant file.remaining() == lines[gathered.rows.size..]
+    invariant are_read_from(gathered.rows, lines[..gathered.rows.size], file.columns)
 
-    row = parse_row(reader.row, columns) catch problem {
-      fail InvalidRow { line: reader.line, problem }
+    row = parse_row(file.cells(), file.columns) catch problem {
+      fail file.invalid_row(problem.message)
     }
 
     gathered.add(row)
@@ -99,19 +71,17 @@ fn read_rows(edit reader: csv.Reader, columns: Columns) -> Roster {
 }
 
 fn parse_row(cells: [Text], columns: Columns) -> Row {
-  proved require columns.fit(cells.size)
+  proved require sheet.fit(columns, cells.size)
   claim if succeeds {
-    result.name == unicode.trim(cells[columns.name])
-      and is_written_as(
-        result.crossing,
-        cells[columns.date].bytes.trim(),
-        cells[columns.direction].bytes.trim(),
-      )
+    [name, date, direction] = columns
+    result.name == unicode.trim(cells[name])
+      and is_written_as(result.crossing, cells[date].bytes.trim(), cells[direction].bytes.trim())
   }
 
-  crossing = parse_crossing(cells[columns.date].trim(), cells[columns.direction].trim())
+  [name, date, direction] = columns
+  crossing = parse_crossing(cells[date].trim(), cells[direction].trim())
   if crossing is none and holds_a_record(cells) { fail Problem.wrong_cells }
-  row = Row(unicode.trim(cells[columns.name]), crossing)
+  row = Row(unicode.trim(cells[name]), crossing)
   if row.key.is_empty() { fail Problem.no_name }
 
   // A ditto mark is no name. Unicode calls some apostrophes letters, but the key has none of those.
@@ -130,11 +100,6 @@ fn holds_a_record(cells: [Text]) -> Bool {
   parts = cells.flat_map(cell => cell.split_in(separators).map(part => unicode.trim(part)))
   parts.any(part => calendar.read_date(part) is not none)
     and parts.any(part => Direction.from_name(part.lower_ascii()) is not none)
-}
-
-fn column(reader: csv.Reader, name: Str) -> Size {
-  reader.names.find_where(found => found == name)
-    else fail InvalidRow { line: 1, problem: :missing_column }
 }
 
 // A row with only a name lists a first-time visitor, and has no crossing.

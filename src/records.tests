@@ -1,5 +1,8 @@
+import csv
 import time { Date }
+import ./quotes
 import ./samples { enters, leaves }
+import ./sheet { InvalidRow }
 import ./stray_quotes { Slips }
 
 const header = "visitor,date,direction\n"
@@ -90,7 +93,7 @@ test "no invisible character splits a history, or passes for a name" {
     expect are_one_visitor("Zoë Li", typed)
     expect parse(records_under(["{unseen} {unseen}"])) fails InvalidRow {
       line: 2,
-      problem: :no_name,
+      reason: Problem.no_name.message,
     }
   }
 }
@@ -170,11 +173,19 @@ test "a row that can't be read is never skipped" {
   bad_date = each("", "2026-02-29", "1/2/2026", "0000-01-01")
   expect parse("{header}Ana,,\nAna,{bad_date},exit\n") fails InvalidRow {
     line: 3,
-    problem: :bad_date,
+    reason: Problem.bad_date.message,
   }
 
-  expect parse("{header}Ana,2026-01-01,\n") fails InvalidRow { line: 2, problem: :bad_direction }
-  expect parse("{header} ,2026-01-01,entry\n") fails InvalidRow { line: 2, problem: :no_name }
+  expect parse("{header}Ana,2026-01-01,\n") fails InvalidRow {
+    line: 2,
+    reason: Problem.bad_direction.message,
+  }
+
+  expect parse("{header} ,2026-01-01,entry\n") fails InvalidRow {
+    line: 2,
+    reason: Problem.no_name.message,
+  }
+
   expect parse("{header}Ana,2026-01-01\n") fails csv.ParseError { line: 2, .. }
 }
 
@@ -338,7 +349,7 @@ test "a header and rows that may all be joined lines are refused, but not if one
 test "the header is required" {
   expect parse(each("", "visitor,date\n", "Ana,2026-01-01,entry\n")) fails InvalidRow {
     line: 1,
-    problem: :missing_column,
+    reason: "the header needs the columns visitor, date and direction",
   }
 }
 
