@@ -4,7 +4,7 @@
 part of review
 
 spec fn finished_trips(situation: Situation) -> [Trip] {
-  paired = if situation.open is some(open) { open.earlier } else { situation.paired }
+  paired = if situation.last_entry?.as_of is some(now) { now.earlier } else { situation.paired }
   if paired is :complete(past) { past.trips } else { [] }
 }
 

@@ -825,7 +825,7 @@ test "--today is one real date, and goes with --plans" with scenarios {
   expect_plans(cy, cys_trip, "{options} --rolling 90/180", refusal(2, message))
 }
 
-// A row begins on the day of Ana's open entry, or else some days before or after it.
+// A row begins on the day of Ana's last entry, or else some days before or after it.
 data NearbyRow { is_for_bo: Bool, shift: Shift?, nights: Few }
 
 type Shift = Int where -4 <= it <= 20

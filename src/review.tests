@@ -123,7 +123,7 @@ test "a trip that's under way doesn't excuse an older one with no exit" {
   expect found[1].answer == :missing_records([:no_exit(older), :no_exit(latest)])
 }
 
-test "the years' counts go by finished trips, and are undecided while the open entry is a gap" {
+test "the years' counts go by finished trips, and are undecided while the last entry is a gap" {
   (current, past) = (trip("2026-12-20", "2027-01-05"), trip("2026-11-01", "2026-11-02"))
   found = on_new_year([enters("2026-10-01"), leaves("2026-10-05")], [past, current, past])
   expect found.map(one => one.years.map(count => count.new_days)) == [[none], [5], [5]]

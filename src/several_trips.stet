@@ -38,7 +38,7 @@ spec fn has_last_entry_as_gap(found: Answer, ordered: [Crossing]) -> Bool {
     and gaps.last() == pairing.Gap.no_exit(last.date)
 }
 
-proof fn last_entry_is_listed_unless_explained(
+proof fn last_entry_is_listed_if_it_is_a_gap(
   found: Answer,
   ordered: [Crossing],
   today: Day?,
@@ -49,9 +49,7 @@ proof fn last_entry_is_listed_unless_explained(
   require under_way.is_situation_of(ordered, today, situation),
     under_way.has_right_details(found, situation, question, approved)
   claim has_last_entry_as_gap(found, ordered)
-    == (ordered.last()?.direction == :entry
-      and not (situation.open is some(open)
-        and (open.starts(question.planned) or any trip in approved { open.starts(trip) })))
+    == situation.is_last_entry_a_gap(approved, question.planned)
 }
 
 // The answer is settled by the visitor's own records, today's date and the trips that they listed
@@ -151,17 +149,8 @@ pub fn of_trips(
 
   pairs = OldCounter.pair(crossings)
   situation = Situation(crossings, pairs, today)
-  ends_with_entry = pairs.last() is some(last) and last.exit is none
-  spec ordered = pairing.in_order(crossings)
-  proof pairing.last_pair_has_last_record(pairs, ordered)
   old_days = OldCounter.days_by_year(pairs)
-  years = count_years(situation.paired, old_days)
-  earlier_years = if situation.open is some(open) {
-    count_years(open.earlier, old_days)
-  } else {
-    []
-  }
-
+  years = count_years(situation.finished(), old_days)
   stays =
     trips.map(trip => Pair { entry: calendar.date(trip.entry), exit: calendar.date(trip.exit) })
   old_verdicts = OldCounter.approves_each(pairs, stays, lowest_yearly(limits))
@@ -182,22 +171,32 @@ pub fn of_trips(
     prove trips[..at + 1][..at] == trips[..at]
     question = Question { limits: copy limits, planned }
     found = situation.judge(question, approved)
-    proof last_entry_is_listed_unless_explained(
-      found, ordered, today, situation, question, approved,
+    proof last_entry_is_listed_if_it_is_a_gap(
+      found,
+      pairing.in_order(crossings),
+      today,
+      situation,
+      question,
+      approved,
     )
     is_approved = found.verdict() is :approved
-    has_all_records = situation.explained(approved, planned) is none
+    lists_last_entry = situation.is_last_entry_a_gap(approved, planned)
     reviews.push(Review {
       situation: proof_only(situation),
       days_left: situation.days_left(found, approved, planned),
-      lists_last_entry: ends_with_entry and has_all_records,
+      lists_last_entry,
       answer: found,
       old_approves: old_verdicts.get(at) else panic("Python gives a verdict for each stay"),
-      years: if has_all_records { years } else { earlier_years },
+      years: if lists_last_entry { without_new_counts(years) } else { years },
     })
 
     if is_approved { approved.push(planned) }
   }
 
   reviews
+}
+
+// The new counter gives no counts while a record is missing.
+fn without_new_counts(years: [YearCount]) -> List<YearCount> {
+  years.map(count => YearCount { ..count, new_days: none })
 }

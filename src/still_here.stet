@@ -6,9 +6,10 @@ import ./stay
 // Nothing is approved for a visitor who's still here, unless each day since they came is counted.
 pub proof fn days_so_far_are_counted(situation: Situation, limits: [Limit], trips: [Trip]) {
   spec approved = approved_among(situation, limits, trips)
-  claim if situation.open is some(open) and not approved.is_empty() {
-    (every day in open.day..open.today + 1 { was_present(approved, day) })
-      and every one in approved { open.day <= one.entry }
+  claim if situation.last_entry is some(last) and not approved.is_empty() {
+    last.as_of is some(now)
+      and (every day in last.day..now.today + 1 { was_present(approved, day) })
+      and every one in approved { last.day <= one.entry }
   }
 
   decreases trips.size

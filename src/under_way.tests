@@ -5,25 +5,35 @@ fn on_new_year(crossings: [Crossing]) -> Situation {
   Situation(crossings, OldCounter.pair(crossings), day("2027-01-01"))
 }
 
-test "the open entry is the last record by date, and the others pair up without it" {
+fn earlier_records(crossings: [Crossing]) -> Paired? {
+  on_new_year(crossings).last_entry?.as_of?.earlier
+}
+
+test "the last entry goes by date, and the other records pair up without it" {
   crossings = [enters("2026-12-20"), leaves("2026-10-30"), enters("2026-10-01")]
-  open = on_new_year(crossings).open else panic("the last record is an entry")
-  expect open.day == day("2026-12-20")
-  expect open.earlier is :complete(past) and past.trips == [trip("2026-10-01", "2026-10-30")]
-  expect Situation(crossings, OldCounter.pair(crossings), none).open is none
+  expect on_new_year(crossings).last_entry?.day == day("2026-12-20")
+  expect earlier_records(crossings) is some(:complete(past))
+    and past.trips == [trip("2026-10-01", "2026-10-30")]
+}
+
+test "without today's date, the last entry is known but starts no trip" {
+  crossings = [enters("2026-12-20"), leaves("2026-10-30"), enters("2026-10-01")]
+  situation = Situation(crossings, OldCounter.pair(crossings), none)
+  expect situation.last_entry is some(last) and last.day == day("2026-12-20") and last.as_of is none
+  expect situation.is_last_entry_a_gap([], trip("2026-12-20", "2027-01-05"))
 }
 
 test "the records of one day are taken in their order" {
   (first, out, back) = (enters("2026-12-01"), leaves("2026-12-20"), enters("2026-12-20"))
-  expect on_new_year([first, out, back]).open?.day == day("2026-12-20")
-  expect on_new_year([first, back, out]).open is none
-  expect on_new_year([]).open is none
+  expect on_new_year([first, out, back]).last_entry?.day == day("2026-12-20")
+  expect on_new_year([first, back, out]).last_entry is none
+  expect on_new_year([]).last_entry is none
 }
 
 test "an earlier entry with no exit is still a gap, even on the same day" {
   earlier = each("2026-03-01", "2026-12-20")
-  open = on_new_year([enters(earlier), enters("2026-12-20")]).open else panic("there is one")
-  expect open.earlier is :incomplete(gaps) and gaps == [:no_exit(date(earlier))]
+  expect earlier_records([enters(earlier), enters("2026-12-20")]) is some(:incomplete(gaps))
+    and gaps == [:no_exit(date(earlier))]
 }
 
 // The visitor spent 5 days here in October, and came back on 20 December.
@@ -33,7 +43,7 @@ fn ask(planned: Trip, approved: [Trip] = [], allowed: DayCount = 30) -> (Answer,
   (found, situation.days_left(found, approved, planned))
 }
 
-test "a row isn't under way unless it begins with the open entry and takes in today" {
+test "a row isn't under way unless it begins with the last entry and takes in today" {
   planned = each(
     trip("2026-12-19", "2027-01-05"),
     trip("2026-12-21", "2027-01-05"),
