@@ -34,12 +34,12 @@ fn block(title: Str, found: Review, entry: Day) -> Text {
   var rows: List<List<Text>> = match found.answer {
     :decided(decision) => decision_rows(decision, entry, found.days_left)
     :missing_records(gaps) => gaps.map(gap => row("To resolve", describe_gap(gap)))
-    :later_trip(exit) => [
-      row("To resolve", "the records run to {date(exit)}, after the planned entry"),
+    :later_trip(last_record) => [
+      row("To resolve", "the records run to {date(last_record)}, after the planned entry"),
     ]
   }
 
-  // That entry is listed last. Its exit may not have happened yet.
+  // The last gap above is the visitor's last entry, whose exit may not have happened yet.
   if found.lists_last_entry { rows.push(row("Still here?", still_here_advice)) }
 
   for count in found.years { rows.push(year_row(count)) }

@@ -1,5 +1,5 @@
 // Puts one visitor's records through both counters, and finds where the old one goes wrong.
-part several_trips, all_trips_taken, still_here
+part several_trips, all_trips_taken, days_so_far, still_here
 
 import time { Year }
 import ./answer { Answer, Question, Verdict }
@@ -18,7 +18,7 @@ pub data Review {
   situation: ProofOnly<Situation>,
   answer: Answer,
   days_left: DaysLeft? = none,     // for a row that's under way
-  lists_last_entry: Bool = false,  // The last record is an entry, and a row of the plans lists it.
+  lists_last_entry: Bool = false,  // for a row of the plans, which then says "Still here?"
   old_approves: Bool,
   years: List<YearCount>,
 }
