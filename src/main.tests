@@ -1,5 +1,7 @@
 // These run the real main, and the real Python module, on a simulated machine.
+import time { Date }
 import server/scenarios { CommandResult, run_command }
+import ./history { Trip }
 import ./model { advice }
 import ./old_counter { Crossing, OldCounter }
 import ./samples { day, rolling }
