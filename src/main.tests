@@ -2,6 +2,7 @@
 import time { Date }
 import server/scenarios { CommandResult, run_command }
 import ./history { Trip }
+import ./limit { Limit }
 import ./model { advice }
 import ./old_counter { Crossing, OldCounter }
 import ./samples { day, rolling }

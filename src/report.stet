@@ -51,12 +51,15 @@ fn block(title: Str, found: Review, entry: Day) -> Text {
   text
 }
 
-pub fn summary(misjudged: Int, total: Int) -> Text {
-  "The old counter misjudges {misjudged.with_commas()} of {total.with_noun("history", "histories")}.\n"
+// What the report has a block for.
+pub table Subject | singular: Str {
+  histories       | "history"
+  trips           | "trip"
 }
 
-pub fn trips_summary(misjudged: Int, total: Int) -> Text {
-  "The old counter misjudges {misjudged.with_commas()} of {total.with_noun("trip")}.\n"
+pub fn summary(misjudged: Int, total: Int, subject: Subject) -> Text {
+  all = total.with_noun(subject.singular, subject.name)
+  "The old counter misjudges {misjudged.with_commas()} of {all}.\n"
 }
 
 fn row(label: Str, value: Str) -> List<Text> { [label, value] }
