@@ -7,20 +7,52 @@ import ./model { advice }
 import ./old_counter { Crossing, OldCounter }
 import ./samples { day, rolling }
 
-const two_visitors = """
+pub const two_visitors = """
   visitor,date,direction
   Ana,2026-12-01,entry
   Bo,,
   Ana,2026-12-31,exit
   """
 
-const plan = "--entry 2027-02-01 --days 10"
+pub const emi = "visitor,date,direction\nEmi Sato,,\n"
+pub const one_trip = "visitor,entry,exit\nEmi Sato,2027-03-01,2027-03-10\n"
 
-fn with_tool(scene: fn()) {
+// Cy's last record is an entry, and the trip begins with it.
+pub const cy = """
+  visitor,date,direction
+  Cy Okafor,2026-10-01,entry
+  Cy Okafor,2026-10-30,exit
+  Cy Okafor,2026-12-20,entry
+  """
+
+pub const cys_trip = "visitor,entry,exit\nCy Okafor,2026-12-20,2027-01-28\n"
+
+pub const ten_day_stay = "--entry 2027-02-01 --days 10"
+pub const stay_in_march = "--entry 2027-03-01 --days 30 --rolling 90/180"
+pub const plan_options = "--plans plans.csv --rolling 90/180"
+
+// The machine starts with `two_visitors` in a file named "in".
+pub fn with_tool(scene: fn()) {
   scenarios.run(main, autostart: false, files: [("in", two_visitors)], scene)
 }
 
-fn refusal(exit_code: u8, message: Str) -> CommandResult {
+pub fn expect_run(recorded: Str, options: Str, expected: CommandResult) {
+  with_tool(() => {
+    scenarios.write_file("records.csv", recorded)
+    expect run_command("records.csv {options}") == expected
+  })
+}
+
+// The plans are both in plans.csv and on standard input.
+pub fn expect_run_with_plans(recorded: Str, planned: Str, options: Str, expected: CommandResult) {
+  with_tool(() => {
+    scenarios.write_file("records.csv", recorded)
+    scenarios.write_file("plans.csv", planned)
+    expect run_command("records.csv {options}", input: planned) == expected
+  })
+}
+
+pub fn refusal(exit_code: u8, message: Str) -> CommandResult {
   CommandResult { exit_code, stderr: "days-left: {message}\n" }
 }
 
@@ -50,15 +82,15 @@ test "every visitor is reviewed under every limit" with scenarios {
     """
   limits = "--yearly 90 --per-visit 20 --rolling 40/90 --rolling 100/365"
   with_tool(() => {
-    expect run_command("in {plan} {limits}") == CommandResult { stdout: expected }
-    expect run_command("- {plan} {limits}", input: two_visitors)
+    expect run_command("in {ten_day_stay} {limits}") == CommandResult { stdout: expected }
+    expect run_command("- {ten_day_stay} {limits}", input: two_visitors)
       == CommandResult { stdout: expected }
   })
 }
 
 test "a question that makes no sense is refused" with scenarios {
   with_tool(() => {
-    expect run_command("in {plan}")
+    expect run_command("in {ten_day_stay}")
       == refusal(2, "give at least one of --per-visit, --yearly and --rolling")
     for stay in ["--entry 9999-12-31 --days 2", "--entry 0000-12-31 --days 2"] {
       expect run_command("in {stay} --yearly 9")
@@ -67,34 +99,36 @@ test "a question that makes no sense is refused" with scenarios {
 
     expect run_command("in --entry 2027-02-01 --days 0 --yearly 9").exit_code == 2
     for bad in ["--yearly 366", "--per-visit -1", "--rolling 180/90"] {
-      expect run_command("in {plan} {bad}").exit_code == 2
+      expect run_command("in {ten_day_stay} {bad}").exit_code == 2
     }
   })
 }
 
 test "records that can't be read give no answers" with scenarios {
   with_tool(() => {
-    expect run_command("x {plan} --yearly 9") == refusal(1, "\"x\": no such file or folder")
-    expect run_command("- {plan} --yearly 9", input: "{two_visitors}\nBo,2026-01-01,out")
+    expect run_command("x {ten_day_stay} --yearly 9") == refusal(1, "\"x\": no such file or folder")
+    expect run_command("- {ten_day_stay} --yearly 9", input: "{two_visitors}\nBo,2026-01-01,out")
       == refusal(1, "line 5: the direction must be entry or exit")
-    expect run_command("- {plan} --yearly 9", input: "{two_visitors}\nBo,\"2026-01-01,entry")
-      == refusal(1, "a quote isn't closed, on line 5")
+    expect run_command(
+      "- {ten_day_stay} --yearly 9",
+      input: "{two_visitors}\nBo,\"2026-01-01,entry",
+    ) == refusal(1, "a quote isn't closed, on line 5")
     scenarios.write_file("latin1", [0xe9])
-    expect run_command("latin1 {plan} --yearly 9") == refusal(1, "the records aren't UTF-8")
+    expect run_command("latin1 {ten_day_stay} --yearly 9") == refusal(1, "the records aren't UTF-8")
   })
 }
 
 test "a pairing that loses a trip gives no answers" with scenarios {
   OldCounter.pair.answer_next([])
   with_tool(() => {
-    expect run_command("in {plan} --yearly 9")
+    expect run_command("in {ten_day_stay} --yearly 9")
       == refusal(4, "the old module's pairing doesn't match the records of Ana")
   })
 }
 
 test "--misjudged leaves out the histories that the counters agree on" with scenarios {
   with_tool(() => {
-    text = run_command("in {plan} --rolling 40/90 --misjudged").stdout
+    text = run_command("in {ten_day_stay} --rolling 40/90 --misjudged").stdout
     expect text.contains("Ana: refused") and not text.contains("Bo:")
     expect text.ends_with("misjudges 1 of 2 histories.\n")
   })
@@ -102,10 +136,10 @@ test "--misjudged leaves out the histories that the counters agree on" with scen
 
 test "--visitor reviews one visitor, who has to be in the records" with scenarios {
   with_tool(() => {
-    text = run_command("in {plan} --rolling 40/90 --visitor bo").stdout
+    text = run_command("in {ten_day_stay} --rolling 40/90 --visitor bo").stdout
     expect text.contains("Bo: approved") and not text.contains("Ana:")
     expect text.ends_with("misjudges 0 of 1 history.\n")
-    expect run_command("in {plan} --yearly 9 --visitor Anna")
+    expect run_command("in {ten_day_stay} --yearly 9 --visitor Anna")
       == refusal(2, "the records have no visitor named Anna")
   })
 }
@@ -119,7 +153,7 @@ test "--visitor matches a whole name, as the records do, and keeps all of its ro
     zoë,2026-01-03,exit
     """
   with_tool(() => {
-    text = run_command("- {plan} --yearly 9 --visitor ZOE\u{308}", input: rows).stdout
+    text = run_command("- {ten_day_stay} --yearly 9 --visitor ZOE\u{308}", input: rows).stdout
     expect text.contains("\nZoë: refused\n") and text.contains("old 3, new 3")
     expect text.ends_with("of 1 history.\n")
   })
@@ -134,7 +168,7 @@ test "a trip with no exit isn't hidden by how its visitor's name was typed" with
     {typed},2026-06-01,entry
     """
   with_tool(() => {
-    text = run_command("- {plan} --yearly 90", input: rows).stdout
+    text = run_command("- {ten_day_stay} --yearly 90", input: rows).stdout
     expect text.contains("\nAna O'Neil: undecided\n") and text.ends_with("of 1 history.\n")
   })
 }
@@ -226,15 +260,6 @@ test "the whole report matches a slow model" (
   })
 }
 
-// The plans are both in plans.csv and on standard input.
-fn expect_plans(recorded: Str, planned: Str, options: Str, expected: CommandResult) {
-  with_tool(() => {
-    scenarios.write_file("records.csv", recorded)
-    scenarios.write_file("plans.csv", planned)
-    expect run_command("records.csv {options}", input: planned) == expected
-  })
-}
-
 test "a visitor's approved trips count against their later rows, and nobody else's" with scenarios {
   recorded = """
     visitor,date,direction
@@ -290,7 +315,7 @@ test "a visitor's approved trips count against their later rows, and nobody else
 
     """
   options = "--plans plans.csv --rolling 90/180"
-  expect_plans(recorded, planned, options, CommandResult { stdout })
+  expect_run_with_plans(recorded, planned, options, CommandResult { stdout })
 }
 
 test "a trip in spring can't spoil one that's promised for summer" with scenarios {
@@ -333,7 +358,7 @@ test "a trip in spring can't spoil one that's promised for summer" with scenario
 
     """
   options = "--plans plans.csv --rolling 90/180"
-  expect_plans(recorded, planned, options, CommandResult { stdout })
+  expect_run_with_plans(recorded, planned, options, CommandResult { stdout })
 }
 
 test "trips may share a day, but not overlap" with scenarios {
@@ -384,7 +409,7 @@ test "trips may share a day, but not overlap" with scenarios {
 
     """
   options = "--plans plans.csv --per-visit 10 --yearly 20"
-  expect_plans(recorded, planned, options, CommandResult { stdout })
+  expect_run_with_plans(recorded, planned, options, CommandResult { stdout })
 }
 
 test "a trip is undecided by the records and its own entry, and the plans may come from standard input"
@@ -427,7 +452,7 @@ test "a trip is undecided by the records and its own entry, and the plans may co
 
     """
   options = "--plans - --yearly 30"
-  expect_plans(recorded, planned, options, CommandResult { stdout })
+  expect_run_with_plans(recorded, planned, options, CommandResult { stdout })
 }
 
 test "a trip that --misjudged hides still counts" with scenarios {
@@ -459,12 +484,8 @@ test "a trip that --misjudged hides still counts" with scenarios {
 
     """
   options = "--plans plans.csv --yearly 30 --visitor 'bo lindqvist' --misjudged"
-  expect_plans(recorded, planned, options, CommandResult { stdout })
+  expect_run_with_plans(recorded, planned, options, CommandResult { stdout })
 }
-
-const emi = "visitor,date,direction\nEmi Sato,,\n"
-const one_trip = "visitor,entry,exit\nEmi Sato,2027-03-01,2027-03-10\n"
-const plan_options = "--plans plans.csv --rolling 90/180"
 
 test "plans that can't be read give no answers, and the file and the line are named"
     with scenarios {
@@ -479,7 +500,7 @@ test "plans that can't be read give no answers, and the file and the line are na
   )
   (file, name) = each(("plans.csv", "plans.csv"), ("-", "standard input"))
   options = "--plans {file} --rolling 90/180 {each("", "--visitor 'Emi Sato'")}"
-  expect_plans(emi, planned, options, refusal(1, "{name}: {message}"))
+  expect_run_with_plans(emi, planned, options, refusal(1, "{name}: {message}"))
 }
 
 test "plans that are missing or aren't UTF-8 give no answers" with scenarios {
@@ -491,6 +512,14 @@ test "plans that are missing or aren't UTF-8 give no answers" with scenarios {
   })
 }
 
+test "without --plans, both --entry and --days are needed" with scenarios {
+  (options, message) = each(
+    ("--days 10 --yearly 9", "--entry is needed (see --help)"),
+    ("--entry 2027-03-01 --yearly 9", "--days is needed (see --help)"),
+  )
+  expect_run(emi, options, refusal(2, message))
+}
+
 test "--plans takes the place of --entry and --days" with scenarios {
   (options, message) = each(
     ("{plan_options} --days 10", "--plans can't be given with --entry or --days"),
@@ -498,10 +527,8 @@ test "--plans takes the place of --entry and --days" with scenarios {
     ("{plan_options} --plans plans.csv", "--plans was given twice"),
     ("--plans=- {plan_options}", "--plans was given twice"),
     ("--plans plans.csv", "give at least one of --per-visit, --yearly and --rolling"),
-    ("--days 10 --yearly 9", "--entry is needed (see --help)"),
-    ("--entry 2027-03-01 --yearly 9", "--days is needed (see --help)"),
   )
-  expect_plans(emi, one_trip, options, refusal(2, message))
+  expect_run_with_plans(emi, one_trip, options, refusal(2, message))
 }
 
 test "only --plans itself counts as giving it twice" with scenarios {
@@ -531,13 +558,13 @@ test "--visitor may have no rows, but has to be in the records" with scenarios {
     ),
     ("Bob", refusal(2, "the records have no visitor named Bob")),
   )
-  expect_plans("{emi}Bo,,\n", one_trip, "{plan_options} --visitor {name}", expected)
+  expect_run_with_plans("{emi}Bo,,\n", one_trip, "{plan_options} --visitor {name}", expected)
 }
 
 test "a pairing that loses a trip gives no answers for the plans" with scenarios {
   OldCounter.pair.answer_next([])
   expected = refusal(4, "the old module's pairing doesn't match the records of Emi Sato")
-  expect_plans("{emi}Emi Sato,2026-01-01,entry\n", one_trip, plan_options, expected)
+  expect_run_with_plans("{emi}Emi Sato,2026-01-01,entry\n", one_trip, plan_options, expected)
 }
 
 // Each row is a visitor's position and a trip.
@@ -568,7 +595,7 @@ fn expect_as_modeled(
   if today is some(number) { options.push("--today {Date.from_day_number(number)}") }
   if only_misjudged { options.push("--misjudged") }
   command = "--plans plans.csv {options.join(" ")}"
-  expect_plans(records_of(histories), planned, command, CommandResult { stdout })
+  expect_run_with_plans(records_of(histories), planned, command, CommandResult { stdout })
 }
 
 // A row's entry is `weeks` and `days` after the day on which the records begin.
@@ -598,15 +625,6 @@ test "the whole report on plans matches a slow model" (
   expect_as_modeled(histories, trips, limits, today: none, only_misjudged: only_misjudged)
 }
 
-const cy = """
-  visitor,date,direction
-  Cy Okafor,2026-10-01,entry
-  Cy Okafor,2026-10-30,exit
-  Cy Okafor,2026-12-20,entry
-  """
-
-const cys_trip = "visitor,entry,exit\nCy Okafor,2026-12-20,2027-01-28\n"
-
 test "a trip that's under way has days left in place of an earliest entry" with scenarios {
   stdout = """
     Limits: 90 days in any 180
@@ -623,7 +641,7 @@ test "a trip that's under way has days left in place of an earliest entry" with 
 
     """
   options = "--plans plans.csv --today 2027-01-07 --rolling 90/180"
-  expect_plans(cy, cys_trip, options, CommandResult { stdout })
+  expect_run_with_plans(cy, cys_trip, options, CommandResult { stdout })
 }
 
 test "coming trips are judged with the days of the trip that's under way" with scenarios {
@@ -690,7 +708,7 @@ test "coming trips are judged with the days of the trip that's under way" with s
 
     """
   options = "--plans plans.csv --today 2027-01-07 --rolling 90/180"
-  expect_plans(recorded, planned, options, CommandResult { stdout })
+  expect_run_with_plans(recorded, planned, options, CommandResult { stdout })
 }
 
 test "the days left are 0 on the last permitted day, and overstayed after it" with scenarios {
@@ -736,7 +754,7 @@ test "the days left are 0 on the last permitted day, and overstayed after it" wi
 
     """
   options = "--plans - --today 2027-01-07 --per-visit 30"
-  expect_plans(recorded, planned, options, CommandResult { stdout })
+  expect_run_with_plans(recorded, planned, options, CommandResult { stdout })
 }
 
 test "a trip is under way from its first day, but only if the records have its entry"
@@ -792,7 +810,7 @@ test "a trip is under way from its first day, but only if the records have its e
 
     """
   options = "--plans plans.csv --today 2027-01-07 --yearly 60"
-  expect_plans(recorded, planned, options, CommandResult { stdout })
+  expect_run_with_plans(recorded, planned, options, CommandResult { stdout })
 }
 
 test "without --today, a trip that's under way is undecided" with scenarios {
@@ -810,13 +828,16 @@ test "without --today, a trip that's under way is undecided" with scenarios {
 
     """
   options = "--plans plans.csv --rolling 90/180"
-  expect_plans(cy, cys_trip, options, CommandResult { stdout })
+  expect_run_with_plans(cy, cys_trip, options, CommandResult { stdout })
 }
 
-test "--today is one real date, and goes with --plans" with scenarios {
+test "--today goes with --plans" with scenarios {
+  options = "{each("--entry 2027-03-01 --days 10 ", "")}--today 2027-01-07 --rolling 90/180"
+  expect_run(cy, options, refusal(2, "--today can only be given with --plans"))
+}
+
+test "--today is one real date" with scenarios {
   (options, message) = each(
-    ("--entry 2027-03-01 --days 10 --today 2027-01-07", "--today can only be given with --plans"),
-    ("--today 2027-01-07", "--today can only be given with --plans"),
     ("--plans plans.csv --today 2027-01-07 --today 2027-01-08", "--today was given twice"),
     ("--plans plans.csv --today=2027-01-07 --today=2027-01-07", "--today was given twice"),
     ("--plans plans.csv --today 0000-12-31", "--today must lie in the years 1 to 9999"),
@@ -825,7 +846,7 @@ test "--today is one real date, and goes with --plans" with scenarios {
       "--today must be a date, such as 2026-01-02 (see --help)",
     ),
   )
-  expect_plans(cy, cys_trip, "{options} --rolling 90/180", refusal(2, message))
+  expect_run_with_plans(cy, cys_trip, "{options} --rolling 90/180", refusal(2, message))
 }
 
 // A row begins on the day of Ana's last entry, or else some days before or after it.
@@ -859,7 +880,6 @@ test "the whole report on a trip that's under way matches a slow model" (
 
 const anas_first_trip = "visitor,date,direction\nAna,2026-10-01,entry\nAna,2026-10-10,exit\n"
 const anas_plan = "visitor,entry,exit\nAna,2027-03-01,2027-03-30\n"
-const stay_in_march = "--entry 2027-03-01 --days 30 --rolling 90/180"
 
 test "a record in the wrong cells gives no answers" with scenarios {
   expected = refusal(1, "line 4: the row has a date and a direction, but not in their own columns")
@@ -870,8 +890,8 @@ test "a record in the wrong cells gives no answers" with scenarios {
     Ana,2026-10-10,exit,,
     Ana,,,2026-12-20,Entry
     """
-  (recorded, options) = each((pasted, plan_options), (shifted, stay_in_march))
-  expect_plans(recorded, anas_plan, options, expected)
+  expect_run_with_plans(pasted, anas_plan, plan_options, expected)
+  expect_run(shifted, stay_in_march, expected)
 }
 
 test "apostrophes, hyphens, control characters and spacing don't hide a trip" with scenarios {
@@ -914,14 +934,14 @@ test "apostrophes, hyphens, control characters and spacing don't hide a trip" wi
     The old counter misjudges 1 of 2 trips.
 
     """
-  expect_plans(recorded, planned, plan_options, CommandResult { stdout })
+  expect_run_with_plans(recorded, planned, plan_options, CommandResult { stdout })
 }
 
 test "a ditto mark for a name gives no answers" with scenarios {
   ditto = each(`""""`, "”")
   recorded = "{anas_first_trip}{ditto},2026-12-01,entry\n{ditto},2027-02-15,exit\n"
   expected = refusal(1, "line 4: the visitor's name has no letter or digit")
-  expect_plans(recorded, anas_plan, plan_options, expected)
+  expect_run_with_plans(recorded, anas_plan, plan_options, expected)
 }
 
 const open_quote = "a quote may be left open, since a cell has both a comma and a line break"
@@ -935,20 +955,20 @@ test "stray quotes don't give one visitor's record to another" with scenarios {
     Ana Ruiz,",2026-12-20,entry
 
     """
-  expect_plans(recorded, "", stay_in_march, refusal(1, "line 4: {open_quote}"))
+  expect_run(recorded, stay_in_march, refusal(1, "line 4: {open_quote}"))
 }
 
 test "stray quotes don't swallow a record after a lone CR" with scenarios {
   recorded = "visitor,date,direction,note\nAna,2026-10-01,entry,\n"
     + "Ana,2026-10-10,exit,\"\rAna,2026-12-20,entry,\"\n"
-  expect_plans(recorded, "", stay_in_march, refusal(1, "line 3: {open_quote}"))
+  expect_run(recorded, stay_in_march, refusal(1, "line 3: {open_quote}"))
 }
 
 test "stray quotes don't swallow a planned trip after a lone CR" with scenarios {
   planned = "visitor,entry,exit,note\nAna,2027-03-01,2027-03-10,\"\r"
     + "Ana,2027-04-01,2027-05-30,\"\nAna,2027-06-01,2027-07-30,\n"
   expected = refusal(1, "plans.csv: line 2: {open_quote}")
-  expect_plans("visitor,date,direction\nAna,,\n", planned, plan_options, expected)
+  expect_run_with_plans("visitor,date,direction\nAna,,\n", planned, plan_options, expected)
 }
 
 test "honest notes and names in any script are accepted" with scenarios {
@@ -998,7 +1018,7 @@ test "honest notes and names in any script are accepted" with scenarios {
     The old counter misjudges 2 of 4 histories.
 
     """
-  expect_plans(recorded, "", stay_in_march, CommandResult { stdout })
+  expect_run(recorded, stay_in_march, CommandResult { stdout })
 }
 
 test "staff are told what to do if a visitor may still be here" with scenarios {
@@ -1059,7 +1079,9 @@ test "staff are told what to do if a visitor may still be here" with scenarios {
     The old counter misjudges 5 of 5 trips.
 
     """
-  expect_plans(recorded, planned, "{plan_options} --today 2027-01-07", CommandResult { stdout })
+  expect_run_with_plans(recorded, planned, "{plan_options} --today 2027-01-07", CommandResult {
+    stdout,
+  })
 }
 
 test "an earlier entry on the same day isn't taken for the visitor's last record" with scenarios {
@@ -1136,7 +1158,7 @@ test "only the last --visitor counts" with scenarios {
 
     """
   options = "--entry 2027-03-01 --days 21 --yearly 10 --visitor Ana --visitor bo"
-  expect_plans(recorded, "", options, CommandResult { stdout })
+  expect_run(recorded, options, CommandResult { stdout })
 }
 
 test "a row that begins before the last entry only asks \"Still here?\" until that trip is approved"
@@ -1173,7 +1195,7 @@ test "a row that begins before the last entry only asks \"Still here?\" until th
     The old counter misjudges 1 of 3 trips.
 
     """
-  expect_plans(cy, planned, "{plan_options} --today 2027-01-07", CommandResult { stdout })
+  expect_run_with_plans(cy, planned, "{plan_options} --today 2027-01-07", CommandResult { stdout })
 }
 
 test "an approved trip that was never taken still counts" with scenarios {
@@ -1203,32 +1225,37 @@ test "an approved trip that was never taken still counts" with scenarios {
     The old counter misjudges 1 of 2 trips.
 
     """
-  expect_plans(emi, planned, "{plan_options} --today 2027-01-07", CommandResult { stdout })
+  expect_run_with_plans(emi, planned, "{plan_options} --today 2027-01-07", CommandResult { stdout })
 }
 
 test "plans with no rows give a report of no trips" with scenarios {
   stdout = "Limits: 90 days in any 180\n\nThe old counter misjudges 0 of 0 trips.\n"
-  expect_plans(emi, "visitor,entry,exit\n", plan_options, CommandResult { stdout })
+  expect_run_with_plans(emi, "visitor,entry,exit\n", plan_options, CommandResult { stdout })
 }
 
 test "the records are checked before the plans, and their file isn't named" with scenarios {
   recorded = "visitor,date,direction\nAna,,\n,,\n"
   planned = "visitor,entry,exit\nAna,2027-03-10,2027-03-01\n"
-  expect_plans(recorded, planned, plan_options, refusal(1, "line 3: the visitor has no name"))
+  expect_run_with_plans(
+    recorded,
+    planned,
+    plan_options,
+    refusal(1, "line 3: the visitor has no name"),
+  )
 }
 
 test "a row of the plans is checked even if --visitor leaves it out" with scenarios {
   recorded = "visitor,date,direction\nAna,,\nBo,,\n"
   planned = "visitor,entry,exit\nAna,2027-03-01,2027-03-10\nBo,2027-03-10,2027-03-01\n"
   expected = refusal(1, "standard input: line 3: the exit is before the entry")
-  expect_plans(recorded, planned, "--plans - --rolling 90/180 --visitor Ana", expected)
+  expect_run_with_plans(recorded, planned, "--plans - --rolling 90/180 --visitor Ana", expected)
 }
 
 test "a stray quote in the header doesn't swallow the only planned trip" with scenarios {
   planned = "visitor,entry,exit,\"note\nAna\",2027-03-01,2027-03-30,\n"
   message = "a quote may be left open, since a column has a line break in every row"
   expected = refusal(1, "plans.csv: line 1: {message}")
-  expect_plans("visitor,date,direction\nAna,,\n", planned, plan_options, expected)
+  expect_run_with_plans("visitor,date,direction\nAna,,\n", planned, plan_options, expected)
 }
 
 test "a header that lacks a column is told which ones its file needs" with scenarios {
@@ -1237,5 +1264,5 @@ test "a header that lacks a column is told which ones its file needs" with scena
     ("visitor,date\n", one_trip, "{needs} visitor, date and direction"),
     (emi, "visitor,entry\n", "plans.csv: {needs} visitor, entry and exit"),
   )
-  expect_plans(recorded, planned, plan_options, refusal(1, message))
+  expect_run_with_plans(recorded, planned, plan_options, refusal(1, message))
 }
