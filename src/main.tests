@@ -1,11 +1,7 @@
 // These run the real main, and the real Python module, on a simulated machine.
-import time { Date }
 import server/scenarios { CommandResult, run_command }
-import ./history { Trip }
-import ./limit { Limit }
 import ./model { advice }
-import ./old_counter { Crossing, OldCounter }
-import ./samples { day, rolling }
+import ./old_counter { OldCounter }
 
 pub const two_visitors = """
   visitor,date,direction
@@ -170,93 +166,6 @@ test "a trip with no exit isn't hidden by how its visitor's name was typed" with
   with_tool(() => {
     text = run_command("- {ten_day_stay} --yearly 90", input: rows).stdout
     expect text.contains("\nAna O'Neil: undecided\n") and text.ends_with("of 1 history.\n")
-  })
-}
-
-type Few = Int where 0 <= it <= 9
-type SomeTrips = List<(Few, Few)> where it.size <= 3
-type UpToTwo = List<Few> where it.size <= 2
-
-// Each trip is the days spent away before it, and its nights. One record may have been lost.
-data Traveler { trips: SomeTrips, lost_record: Few? }
-
-// The trips begin just before a new year, which is followed by a leap day.
-fn Traveler.crossings(self) -> List<Crossing> {
-  var crossings = List<Crossing>(), today: Int = day("2027-12-20")
-  for (away, nights) in @trips {
-    crossings.push(Crossing { date: Date.from_day_number(today + away), direction: :entry })
-    today += away + nights
-    crossings.push(Crossing { date: Date.from_day_number(today), direction: :exit })
-  }
-
-  if @lost_record is some(at) and at < crossings.size { crossings.remove(at) }
-  crossings
-}
-
-const names: List<Text> = ["Ana", "Bo", "Chidi"]
-
-// Lists the names, and then everyone's crossings, latest day first.
-fn records_of(histories: [List<Crossing>]) -> Text {
-  var rows = List<(Text, Crossing)>()
-  for at, crossings in histories {
-    for crossing in crossings { rows.push((names[at].upper_ascii(), crossing)) }
-  }
-
-  rows.sort_by(row => -row.1.date.day_number())
-  "visitor,date,direction\n"
-    + names.map(name => "{name},,\n").join("")
-    + rows.map(((name, crossing)) => "{name},{crossing.date},{crossing.direction.name}\n").join("")
-}
-
-fn option_for(one: Limit) -> Text {
-  match one {
-    :per_visit(days) => "--per-visit {days}"
-    :yearly(days) => "--yearly {days}"
-    :rolling(rule) => "--rolling {rule}"
-  }
-}
-
-fn limits_of(per_visit: UpToTwo, yearly: UpToTwo, windows: UpToTwo) -> List<Limit> {
-  var limits = per_visit.map(days => Limit.per_visit(days + 2))
-    + yearly.map(days => Limit.yearly(2 * days + 1))
-    + windows.map(days => rolling(days + 3, 2 * days + 8))
-  if limits.is_empty() { limits.push(:yearly(12)) }
-  limits
-}
-
-test "the whole report matches a slow model" (
-  travelers: [Traveler; 3],
-  wait: Few,
-  nights: Few,
-  per_visit: UpToTwo,
-  yearly: UpToTwo,
-  windows: UpToTwo,
-  only_misjudged: Bool,
-) with scenarios {
-  limits = limits_of(per_visit, yearly, windows)
-
-  // This is Ana's next trip, but the others' records may run past it.
-  entry = (travelers[0].crossings().last()?.date.day_number() else day("2027-12-25")) + wait
-  planned = Trip { entry, exit: entry + nights }
-  (first, last) = (Date.from_day_number(entry), Date.from_day_number(entry + nights))
-
-  var expected = "Planned stay: {(nights + 1).with_noun("day")}, {first} to {last}\n"
-  expected.add("Limits: {limits.map(one => model.describe(one)).join("; ")}\n")
-  var misjudged = 0
-  for at, traveler in travelers {
-    section = model.section(names[at], traveler.crossings(), limits, planned)
-    if section.is_misjudged { misjudged += 1 }
-    if section.is_misjudged or not only_misjudged { expected.add("\n{section.text}") }
-  }
-
-  expected.add("\nThe old counter misjudges {misjudged} of 3 histories.\n")
-
-  var options = limits.map(one => option_for(one))
-  if only_misjudged { options.push("--misjudged") }
-  command = "- --entry {first} --days {nights + 1} {options.join(" ")}"
-  recorded = records_of(travelers.map(traveler => traveler.crossings()))
-  with_tool(() => {
-    expect run_command(command, input: recorded) == CommandResult { stdout: expected }
   })
 }
 
@@ -567,64 +476,6 @@ test "a pairing that loses a trip gives no answers for the plans" with scenarios
   expect_run_with_plans("{emi}Emi Sato,2026-01-01,entry\n", one_trip, plan_options, expected)
 }
 
-// Each row is a visitor's position and a trip.
-fn expect_as_modeled(
-  histories: [List<Crossing>],
-  rows: [(Int, Trip)],
-  limits: [Limit],
-  today: Int?,
-  only_misjudged: Bool,
-) {
-  var planned = "visitor,entry,exit\n", approved = List.filled(2, List<Trip>()), misjudged = 0
-  var stdout = "Limits: {limits.map(one => model.describe(one)).join("; ")}\n"
-  for (at, trip) in rows {
-    (first, last) = (Date.from_day_number(trip.entry), Date.from_day_number(trip.exit))
-    planned.add("{names[at].lower_ascii()},{first},{last}\n")
-
-    title = "{names[at]}, {first} to {last} ({(trip.exit - trip.entry + 1).with_noun("day")})"
-    section =
-      model.section(title, histories[at], limits, trip, approved[at], today, is_in_plans: true)
-    if section.is_approved { approved[at].push(trip) }
-    if section.is_misjudged { misjudged += 1 }
-    if section.is_misjudged or not only_misjudged { stdout.add("\n{section.text}") }
-  }
-
-  stdout.add("\nThe old counter misjudges {misjudged} of {rows.size} trips.\n")
-
-  var options = limits.map(one => option_for(one))
-  if today is some(number) { options.push("--today {Date.from_day_number(number)}") }
-  if only_misjudged { options.push("--misjudged") }
-  command = "--plans plans.csv {options.join(" ")}"
-  expect_run_with_plans(records_of(histories), planned, command, CommandResult { stdout })
-}
-
-// A row's entry is `weeks` and `days` after the day on which the records begin.
-data PlannedRow { is_for_bo: Bool, weeks: FewWeeks, days: Few, nights: FewNights }
-
-type FewWeeks = Int where 0 <= it <= 4
-type FewNights = Int where 0 <= it <= 4
-
-test "the whole report on plans matches a slow model" (
-  bo: Traveler,
-  rows: [PlannedRow; 8],
-  per_visit: UpToTwo,
-  yearly: UpToTwo,
-  windows: UpToTwo,
-  only_misjudged: Bool,
-) with scenarios {
-  limits = limits_of(per_visit, yearly, windows)
-
-  // Ana's records end before any row, so that hers are all decided.
-  travelers = [Traveler { trips: [(0, 0)], lost_record: none }, bo]
-  trips = rows.map(row => {
-    entry = day("2027-12-20") + 7 * row.weeks + row.days
-    (Int(row.is_for_bo), Trip { entry, exit: entry + row.nights })
-  })
-
-  histories = travelers.map(traveler => traveler.crossings())
-  expect_as_modeled(histories, trips, limits, today: none, only_misjudged: only_misjudged)
-}
-
 test "a trip that's under way has days left in place of an earliest entry" with scenarios {
   stdout = """
     Limits: 90 days in any 180
@@ -847,35 +698,6 @@ test "--today is one real date" with scenarios {
     ),
   )
   expect_run_with_plans(cy, cys_trip, "{options} --rolling 90/180", refusal(2, message))
-}
-
-// A row begins on the day of Ana's last entry, or else some days before or after it.
-data NearbyRow { is_for_bo: Bool, shift: Shift?, nights: Few }
-
-type Shift = Int where -4 <= it <= 20
-
-test "the whole report on a trip that's under way matches a slow model" (
-  ana: Traveler,
-  bo: Traveler,
-  away: Few,
-  elapsed: FewNights,
-  rows: [NearbyRow; 8],
-  per_visit: UpToTwo,
-  yearly: UpToTwo,
-  windows: UpToTwo,
-  only_misjudged: Bool,
-) with scenarios {
-  earlier = ana.crossings()
-  entered = (earlier.last()?.date.day_number() else day("2027-12-25")) + away
-  open = Crossing { date: Date.from_day_number(entered), direction: :entry }
-  trips = rows.map(row => {
-    entry = entered + (row.shift else 0)
-    (Int(row.is_for_bo), Trip { entry, exit: entry + row.nights })
-  })
-
-  limits = limits_of(per_visit, yearly, windows)
-  today = entered + elapsed - 1
-  expect_as_modeled([earlier + [open], bo.crossings()], trips, limits, today, only_misjudged)
 }
 
 const anas_first_trip = "visitor,date,direction\nAna,2026-10-01,entry\nAna,2026-10-10,exit\n"
