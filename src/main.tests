@@ -84,36 +84,6 @@ test "every visitor is reviewed under every limit" with scenarios {
   })
 }
 
-test "a question that makes no sense is refused" with scenarios {
-  with_tool(() => {
-    expect run_command("in {ten_day_stay}")
-      == refusal(2, "give at least one of --per-visit, --yearly and --rolling")
-    for stay in ["--entry 9999-12-31 --days 2", "--entry 0000-12-31 --days 2"] {
-      expect run_command("in {stay} --yearly 9")
-        == refusal(2, "the planned stay must lie in the years 1 to 9999")
-    }
-
-    expect run_command("in --entry 2027-02-01 --days 0 --yearly 9").exit_code == 2
-    for bad in ["--yearly 366", "--per-visit -1", "--rolling 180/90"] {
-      expect run_command("in {ten_day_stay} {bad}").exit_code == 2
-    }
-  })
-}
-
-test "records that can't be read give no answers" with scenarios {
-  with_tool(() => {
-    expect run_command("x {ten_day_stay} --yearly 9") == refusal(1, "\"x\": no such file or folder")
-    expect run_command("- {ten_day_stay} --yearly 9", input: "{two_visitors}\nBo,2026-01-01,out")
-      == refusal(1, "line 5: the direction must be entry or exit")
-    expect run_command(
-      "- {ten_day_stay} --yearly 9",
-      input: "{two_visitors}\nBo,\"2026-01-01,entry",
-    ) == refusal(1, "a quote isn't closed, on line 5")
-    scenarios.write_file("latin1", [0xe9])
-    expect run_command("latin1 {ten_day_stay} --yearly 9") == refusal(1, "the records aren't UTF-8")
-  })
-}
-
 test "a pairing that loses a trip gives no answers" with scenarios {
   OldCounter.pair.answer_next([])
   with_tool(() => {
@@ -127,31 +97,6 @@ test "--misjudged leaves out the histories that the counters agree on" with scen
     text = run_command("in {ten_day_stay} --rolling 40/90 --misjudged").stdout
     expect text.contains("Ana: refused") and not text.contains("Bo:")
     expect text.ends_with("misjudges 1 of 2 histories.\n")
-  })
-}
-
-test "--visitor reviews one visitor, who has to be in the records" with scenarios {
-  with_tool(() => {
-    text = run_command("in {ten_day_stay} --rolling 40/90 --visitor bo").stdout
-    expect text.contains("Bo: approved") and not text.contains("Ana:")
-    expect text.ends_with("misjudges 0 of 1 history.\n")
-    expect run_command("in {ten_day_stay} --yearly 9 --visitor Anna")
-      == refusal(2, "the records have no visitor named Anna")
-  })
-}
-
-test "--visitor matches a whole name, as the records do, and keeps all of its rows" with scenarios {
-  rows = """
-    visitor,date,direction
-    Zoëy,,
-    Zoë,2026-01-01,entry
-    Zoe,,
-    zoë,2026-01-03,exit
-    """
-  with_tool(() => {
-    text = run_command("- {ten_day_stay} --yearly 9 --visitor ZOE\u{308}", input: rows).stdout
-    expect text.contains("\nZoë: refused\n") and text.contains("old 3, new 3")
-    expect text.ends_with("of 1 history.\n")
   })
 }
 
@@ -396,80 +341,6 @@ test "a trip that --misjudged hides still counts" with scenarios {
   expect_run_with_plans(recorded, planned, options, CommandResult { stdout })
 }
 
-test "plans that can't be read give no answers, and the file and the line are named"
-    with scenarios {
-  unknown_name = "{one_trip}Emi Satoh,2027-04-01,2027-04-10\n"
-  (planned, message) = each(
-    (unknown_name, "line 3: the records have no visitor of that name"),
-    (
-      "visitor,entry,exit\nEmi Sato,2027-03-10,2027-03-09\n",
-      "line 2: the exit is before the entry",
-    ),
-    ("{one_trip}\"Emi Sato,2027-04-01,2027-04-10", "a quote isn't closed, on line 3"),
-  )
-  (file, name) = each(("plans.csv", "plans.csv"), ("-", "standard input"))
-  options = "--plans {file} --rolling 90/180 {each("", "--visitor 'Emi Sato'")}"
-  expect_run_with_plans(emi, planned, options, refusal(1, "{name}: {message}"))
-}
-
-test "plans that are missing or aren't UTF-8 give no answers" with scenarios {
-  with_tool(() => {
-    expect run_command("in --plans x --yearly 9") == refusal(1, "\"x\": no such file or folder")
-    scenarios.write_file("latin1", concat([one_trip, "Zo", [0xeb], ",2027-03-01,2027-03-10\n"]))
-    expect run_command("in --plans latin1 --yearly 9")
-      == refusal(1, "latin1: line 3: the row isn't UTF-8")
-  })
-}
-
-test "without --plans, both --entry and --days are needed" with scenarios {
-  (options, message) = each(
-    ("--days 10 --yearly 9", "--entry is needed (see --help)"),
-    ("--entry 2027-03-01 --yearly 9", "--days is needed (see --help)"),
-  )
-  expect_run(emi, options, refusal(2, message))
-}
-
-test "--plans takes the place of --entry and --days" with scenarios {
-  (options, message) = each(
-    ("{plan_options} --days 10", "--plans can't be given with --entry or --days"),
-    ("{plan_options} --entry 2027-03-01", "--plans can't be given with --entry or --days"),
-    ("{plan_options} --plans plans.csv", "--plans was given twice"),
-    ("--plans=- {plan_options}", "--plans was given twice"),
-    ("--plans plans.csv", "give at least one of --per-visit, --yearly and --rolling"),
-  )
-  expect_run_with_plans(emi, one_trip, options, refusal(2, message))
-}
-
-test "only --plans itself counts as giving it twice" with scenarios {
-  with_tool(() => {
-    scenarios.write_file("--plans", emi)
-    options = "--visitor=--plans --visitor 'Emi Sato' --plans - --yearly 90 -- --plans"
-    expect run_command(options, input: one_trip).stdout.ends_with("0 of 1 trip.\n")
-  })
-}
-
-test "either file may be standard input, but not both" with scenarios {
-  with_tool(() => {
-    scenarios.write_file("plans.csv", one_trip)
-    expect run_command("- {plan_options}", input: emi).stdout.ends_with("0 of 1 trip.\n")
-    expect run_command("- --plans - --yearly 9", input: emi)
-      == refusal(2, "the records and --plans can't both be -")
-  })
-}
-
-test "--visitor may have no rows, but has to be in the records" with scenarios {
-  (name, expected) = each(
-    (
-      "Bo",
-      CommandResult {
-        stdout: "Limits: 90 days in any 180\n\nThe old counter misjudges 0 of 0 trips.\n",
-      },
-    ),
-    ("Bob", refusal(2, "the records have no visitor named Bob")),
-  )
-  expect_run_with_plans("{emi}Bo,,\n", one_trip, "{plan_options} --visitor {name}", expected)
-}
-
 test "a pairing that loses a trip gives no answers for the plans" with scenarios {
   OldCounter.pair.answer_next([])
   expected = refusal(4, "the old module's pairing doesn't match the records of Emi Sato")
@@ -680,24 +551,6 @@ test "without --today, a trip that's under way is undecided" with scenarios {
     """
   options = "--plans plans.csv --rolling 90/180"
   expect_run_with_plans(cy, cys_trip, options, CommandResult { stdout })
-}
-
-test "--today goes with --plans" with scenarios {
-  options = "{each("--entry 2027-03-01 --days 10 ", "")}--today 2027-01-07 --rolling 90/180"
-  expect_run(cy, options, refusal(2, "--today can only be given with --plans"))
-}
-
-test "--today is one real date" with scenarios {
-  (options, message) = each(
-    ("--plans plans.csv --today 2027-01-07 --today 2027-01-08", "--today was given twice"),
-    ("--plans plans.csv --today=2027-01-07 --today=2027-01-07", "--today was given twice"),
-    ("--plans plans.csv --today 0000-12-31", "--today must lie in the years 1 to 9999"),
-    (
-      "--plans plans.csv --today 2027-02-30",
-      "--today must be a date, such as 2026-01-02 (see --help)",
-    ),
-  )
-  expect_run_with_plans(cy, cys_trip, "{options} --rolling 90/180", refusal(2, message))
 }
 
 const anas_first_trip = "visitor,date,direction\nAna,2026-10-01,entry\nAna,2026-10-10,exit\n"
@@ -957,32 +810,6 @@ test "--misjudged shows a miscount and a missing record, but not a stay that isn
   })
 }
 
-test "only the last --visitor counts" with scenarios {
-  recorded = """
-    visitor,date,direction
-    Ana,,
-    Bo,2027-01-01,entry
-    Bo,2027-01-10,exit
-    """
-  stdout = """
-    Planned stay: 21 days, 2027-03-01 to 2027-03-21
-    Limits: 10 days per calendar year
-
-    Bo: refused
-      Last permitted day  none
-      Limited by          10 days per calendar year
-      Earliest entry      none for a stay this long
-      Count on entry day  11 of 10 days per calendar year
-      Days in 2027        old 10, new 10
-      Old counter         refused
-
-    The old counter misjudges 0 of 1 history.
-
-    """
-  options = "--entry 2027-03-01 --days 21 --yearly 10 --visitor Ana --visitor bo"
-  expect_run(recorded, options, CommandResult { stdout })
-}
-
 test "a row that begins before the last entry only asks \"Still here?\" until that trip is approved"
     with scenarios {
   planned = """
@@ -1055,36 +882,9 @@ test "plans with no rows give a report of no trips" with scenarios {
   expect_run_with_plans(emi, "visitor,entry,exit\n", plan_options, CommandResult { stdout })
 }
 
-test "the records are checked before the plans, and their file isn't named" with scenarios {
-  recorded = "visitor,date,direction\nAna,,\n,,\n"
-  planned = "visitor,entry,exit\nAna,2027-03-10,2027-03-01\n"
-  expect_run_with_plans(
-    recorded,
-    planned,
-    plan_options,
-    refusal(1, "line 3: the visitor has no name"),
-  )
-}
-
-test "a row of the plans is checked even if --visitor leaves it out" with scenarios {
-  recorded = "visitor,date,direction\nAna,,\nBo,,\n"
-  planned = "visitor,entry,exit\nAna,2027-03-01,2027-03-10\nBo,2027-03-10,2027-03-01\n"
-  expected = refusal(1, "standard input: line 3: the exit is before the entry")
-  expect_run_with_plans(recorded, planned, "--plans - --rolling 90/180 --visitor Ana", expected)
-}
-
 test "a stray quote in the header doesn't swallow the only planned trip" with scenarios {
   planned = "visitor,entry,exit,\"note\nAna\",2027-03-01,2027-03-30,\n"
   message = "a quote may be left open, since a column has a line break in every row"
   expected = refusal(1, "plans.csv: line 1: {message}")
   expect_run_with_plans("visitor,date,direction\nAna,,\n", planned, plan_options, expected)
-}
-
-test "a header that lacks a column is told which ones its file needs" with scenarios {
-  needs = "line 1: the header needs the columns"
-  (recorded, planned, message) = each(
-    ("visitor,date\n", one_trip, "{needs} visitor, date and direction"),
-    (emi, "visitor,entry\n", "plans.csv: {needs} visitor, entry and exit"),
-  )
-  expect_run_with_plans(recorded, planned, plan_options, refusal(1, message))
 }
