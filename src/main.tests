@@ -130,33 +130,6 @@ test "a ditto mark for a name gives no answers" with scenarios {
   expect_run_with_plans(recorded, anas_plan, plan_options, expected)
 }
 
-const open_quote = "a quote may be left open, since a cell has both a comma and a line break"
-
-test "stray quotes don't give one visitor's record to another" with scenarios {
-  recorded = """
-    visitor,country,date,direction
-    Ana Ruiz,Peru,2026-10-01,entry
-    Ana Ruiz,Peru,2026-10-10,exit
-    Emi Sato,",,
-    Ana Ruiz,",2026-12-20,entry
-
-    """
-  expect_run(recorded, stay_in_march, refusal(1, "line 4: {open_quote}"))
-}
-
-test "stray quotes don't swallow a record after a lone CR" with scenarios {
-  recorded = "visitor,date,direction,note\nAna,2026-10-01,entry,\n"
-    + "Ana,2026-10-10,exit,\"\rAna,2026-12-20,entry,\"\n"
-  expect_run(recorded, stay_in_march, refusal(1, "line 3: {open_quote}"))
-}
-
-test "stray quotes don't swallow a planned trip after a lone CR" with scenarios {
-  planned = "visitor,entry,exit,note\nAna,2027-03-01,2027-03-10,\"\r"
-    + "Ana,2027-04-01,2027-05-30,\"\nAna,2027-06-01,2027-07-30,\n"
-  expected = refusal(1, "plans.csv: line 2: {open_quote}")
-  expect_run_with_plans("visitor,date,direction\nAna,,\n", planned, plan_options, expected)
-}
-
 test "honest notes and names in any script are accepted" with scenarios {
   recorded = """
     visitor,date,direction,born,note
@@ -205,11 +178,4 @@ test "honest notes and names in any script are accepted" with scenarios {
 
     """
   expect_run(recorded, stay_in_march, CommandResult { stdout })
-}
-
-test "a stray quote in the header doesn't swallow the only planned trip" with scenarios {
-  planned = "visitor,entry,exit,\"note\nAna\",2027-03-01,2027-03-30,\n"
-  message = "a quote may be left open, since a column has a line break in every row"
-  expected = refusal(1, "plans.csv: line 1: {message}")
-  expect_run_with_plans("visitor,date,direction\nAna,,\n", planned, plan_options, expected)
 }

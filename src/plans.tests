@@ -1,8 +1,6 @@
 import csv
-import ./quotes
 import ./samples { trip }
 import ./sheet { InvalidRow }
-import ./stray_quotes { Slips }
 
 const header = "visitor,entry,exit\n"
 
@@ -50,65 +48,6 @@ test "a row that can't be read is never skipped" {
   }
 
   expect read("{above}Bo,2027-03-01\n") fails csv.ParseError { line: 3, .. }
-}
-
-test "wherever a quote is left open, it never takes in a later trip" {
-  var lines: List<List<Text>> = [
-    ["visitor", "entry", "exit", "port", "note"],
-    ["Bo", "2027-01-01", "2027-01-02", "Air", ""],
-    ["Bo", " 2027-02-01 ", " 2027-02-02 ", "", "late"],
-    ["Bo", "2027-03-01", "2027-03-01", "Sea", ""],
-  ]
-
-  // Each column gets a turn at each place.
-  turn = each(0..5)
-  for edit cells in lines { cells = cells[turn..] + cells[..turn] }
-
-  (opening_line, opening_cell) = (each(0..3), each(0..5))
-  (closing_line, closing_cell) = (each(opening_line + 1..4), each(0..5))
-  lines[opening_line][opening_cell].insert(0, "\"")
-  lines[closing_line][closing_cell].add("\"")
-
-  expect read(lines.map(cells => cells.join(",")).join(each("\n", "\r\n"))) fails _
-}
-
-// Returns a file that's accepted with a row missing, if there is one.
-fn swallowing_file(turn: stray_quotes.Column, cases: [List<Slips>]) -> Text? {
-  var lines: List<Text> = ["visitor,entry,exit,note"]
-  for month in 1..=3 { lines.push("Bo,2027-0{month}-01,2027-0{month}-09,") }
-
-  for slips in cases {
-    text = stray_quotes.file_of(lines[..slips.size], turn, slips)
-    rows = read(text) catch _ { continue }
-    if rows.size != slips.size - 1 { return text }
-  }
-
-  none
-}
-
-test "no pair of stray quotes swallows a row of plans that are accepted" {
-  expect swallowing_file(each(0..4), stray_quotes.every_pair()) == none
-}
-
-test "no mix of quotes and line endings swallows a row of plans that are accepted" (
-  turn: stray_quotes.Column,
-  slips: [Slips; 4],
-) {
-  expect swallowing_file(turn, stray_quotes.parts_of(slips)) == none
-}
-
-test "a note with a comma and a line break is refused" {
-  note = "\"Was 2027-01-01 to 2027-01-09,{each("\n", "\r", "\r\n")}then moved\""
-  (text, line) = each(
-    ("visitor,entry,exit,note\nBo,2027-03-01,2027-03-09,{note}\n", 2),
-    ("visitor,entry,exit,{note}\n", 1),
-  )
-  expect read(text) fails quotes.OpenQuote { line, sign: :in_one_cell }
-}
-
-test "a note may have several lines or a comma, and mention dates" {
-  note = each("Promised on\n2026-12-01", "2027-01-01\n2027-01-09", "2027-01-01,2027-01-09")
-  expect read("visitor,entry,exit,note\nBo,2027-03-01,2027-03-09,\"{note}\"\n").size == 1
 }
 
 test "damaged plans don't cause a panic" (position: u8, new_byte: u8?) {

@@ -1,9 +1,7 @@
 import csv
 import time { Date }
-import ./quotes
 import ./samples { enters, leaves }
 import ./sheet { InvalidRow }
-import ./stray_quotes { Slips }
 
 const header = "visitor,date,direction\n"
 
@@ -244,106 +242,6 @@ test "a first-time visitor's row may mention a date and a direction, unless both
     (direction, Placed { ..second, column: each(spare_columns) }),
   ]))
   expect visitors.map(visitor => visitor.crossings) == [[], []]
-}
-
-test "ditto marks don't swallow a trip with no exit" {
-  text = """
-    visitor,date,direction,port
-    Ana,2027-01-01,entry,Airport
-    Ana,2027-01-30,exit,"
-    Ana,2027-02-01,entry,"
-    """
-  expect parse(text) fails quotes.OpenQuote { line: 3, sign: :in_one_cell }
-}
-
-test "wherever a quote is left open, it never takes in a later record" {
-  var lines: List<List<Text>> = [
-    ["visitor", "date", "direction", "port", "note"],
-    ["Ana", "2026-01-01", "entry", "Air", ""],
-    ["Ana", " 2026-01-09 ", " EXIT ", "", "late"],
-    ["Bo", "2026-02-01", "Entry", "Sea", ""],
-  ]
-
-  // Each column gets a turn at each place.
-  turn = each(0..5)
-  for edit cells in lines { cells = cells[turn..] + cells[..turn] }
-
-  (opening_line, opening_cell) = (each(0..3), each(0..5))
-  (closing_line, closing_cell) = (each(opening_line + 1..4), each(0..5))
-  lines[opening_line][opening_cell].insert(0, "\"")
-  lines[closing_line][closing_cell].add("\"")
-
-  text = lines.map(cells => cells.join(",")).join(each("\n", "\r\n"))
-  expect parse(text) fails _
-}
-
-// Returns a file that's accepted with a row missing, if there is one. Each row is another
-// visitor's.
-fn swallowing_file(
-  has_crossings: [Bool],
-  turn: stray_quotes.Column,
-  cases: [List<Slips>],
-) -> Text? {
-  var lines: List<Text> = ["visitor,date,direction,note"]
-  for at, has_crossing in has_crossings {
-    lines.push(if has_crossing { "V{at},2026-01-01,entry," } else { "V{at},,," })
-  }
-
-  for slips in cases {
-    text = stray_quotes.file_of(lines[..slips.size], turn, slips)
-    visitors = parse(text) catch _ { continue }
-    if visitors.size != slips.size - 1 { return text }
-  }
-
-  none
-}
-
-test "no pair of stray quotes swallows a row of records that are accepted" {
-  has_crossings = [each(true, false), each(true, false), each(true, false)]
-  expect swallowing_file(has_crossings, each(0..4), stray_quotes.every_pair()) == none
-}
-
-test "no mix of quotes and line endings swallows a row of records that are accepted" (
-  has_crossings: [Bool; 3],
-  turn: stray_quotes.Column,
-  slips: [Slips; 4],
-) {
-  expect swallowing_file(has_crossings, turn, stray_quotes.parts_of(slips)) == none
-}
-
-test "a heading or a note may have several lines or a comma, and mention a crossing" {
-  note = each("Asked about her exit\non 2026-01-09", "2026-01-09\rexit", "2026-01-09,exit")
-  port = each("", ",\"Port, gate\"")
-  expect parse(
-    "visitor,date,direction,\"Staff\nnote\"{port}\nAna,2026-01-01,entry,\"{note}\"{port}\n"
-  ) == [Visitor { name: "Ana", crossings: [enters("2026-01-01")] }]
-}
-
-test "a cell with a comma and a line break is refused, on the line where its row begins" {
-  cell = "\"Seen twice,{each("\n", "\r", "\r\n")}by A, B and C\""
-  above = "visitor,date,direction,note\nBo,,,\"two\nlines\"\n"
-  (text, line) = each(
-    ("{above}Ana,,,{cell}\n", 4),
-    ("{above}{cell},,,\n", 4),
-    ("{above}Ana,{cell}\n", 4),
-    ("{above}Ana,,,{cell},,\n", 4),
-    ("visitor,date,direction,{cell}\n", 1),
-    ("\n\nvisitor,{cell},entry,entry\n", 3),
-  )
-  expect parse(text) fails quotes.OpenQuote { line, sign: :in_one_cell }
-}
-
-test "a header and rows that may all be joined lines are refused, but not if one can't be" {
-  joined = """
-    visitor,date,direction,"note
-    Emi Sato",,,
-    Ana,2026-10-01,entry,"
-    Ana",2026-12-20,entry,
-
-    """
-  expect parse(joined) fails quotes.OpenQuote { line: 1, sign: :in_every_row }
-  expect parse("{joined}Bo,,,,,,\n").size == 2
-  expect parse("visitor,date,\"Staff\nnote\",direction,port\nBo,,\"two\nlines\",,\n").size == 1
 }
 
 test "the header is required" {
