@@ -1,3 +1,8 @@
+import server/scenarios { CommandResult, run_command }
+import ./main { expect_run_with_plans, plan_options, ten_day_stay, with_tool }
+import ./records
+import ./sheet { InvalidRow }
+
 // Lists every way that NOTES.md allows for typing each piece of a name, without the code's help.
 const apostrophes =
   "'`\u{b4}\u{2b9}\u{2bb}\u{2bc}\u{2018}\u{2019}\u{201b}\u{2032}\u{a78b}\u{a78c}\u{ff07}"
@@ -71,4 +76,167 @@ test "names that differ in any other way stay apart" {
   expect key("Li Nan") != key("Lin An")
   expect key("O' Brien") != key("O'Brien")
   expect key("Żak") != key("Zak") and key("Aiż") != key("Aiz")
+}
+
+fn records_under(typed: [Text]) -> Text {
+  "visitor,date,direction\n" + typed.map(name => "\"{name}\",2026-01-01,entry\n").join("")
+}
+
+// The records and --visitor have to agree on it.
+fn are_one_visitor(name: Str, other: Str) -> Bool {
+  visitors = records.parse(records_under([name, other]))
+  expect visitors[0].is_named(other) == (visitors.size == 1)
+  visitors.size == 1
+}
+
+fn characters_where(is_wanted: fn(Char) -> Bool) -> List<Char> {
+  var found = List<Char>()
+  for code in 0..=0x10ffff {
+    if Char.of(u32(code)) is some(char) and is_wanted(char) { found.push(char) }
+  }
+
+  found
+}
+
+test "no kind or amount of space splits a history" {
+  for space in characters_where(char => char.is_space()) {
+    for gap in ["{space}", "{space}{space}", " {space}", "{space}\u{200b} "] {
+      expect are_one_visitor("Ana de Ruiz", "{gap}Ana{gap}de{gap}Ruiz{gap}")
+    }
+  }
+}
+
+// This is the tests' own rule. With the code's, one slip would change both.
+fn is_unseen(char: Char) -> Bool {
+  unicode.is_default_ignorable(char) or (unicode.category(char) is :control and not char.is_space())
+}
+
+test "no invisible character splits a history, or passes for a name" {
+  name = "Zoe\u{308} Li".char_list()
+  for hidden in characters_where(char => is_unseen(char)) {
+    typed = "{hidden}" + name.map(char => "{char}{hidden}").join("")
+    expect are_one_visitor("Zoë Li", typed)
+    expect records.parse(records_under(["{hidden} {hidden}"])) fails InvalidRow {
+      line: 2,
+      reason: "the visitor has no name",
+    }
+  }
+}
+
+test "the shape of an apostrophe or a hyphen doesn't split a history" {
+  (apostrophe, hyphen) = (each(apostrophes.char_list()), each(hyphens.char_list()))
+  expect are_one_visitor("Ana O'Neil-Li", "Ana O{apostrophe}Neil{hyphen}Li")
+}
+
+test "a Turkish name is one visitor's in capitals too" {
+  expect are_one_visitor("Işık Yılmaz", "IŞIK YILMAZ")
+  expect are_one_visitor("Ali Çelik", "ALİ ÇELİK")
+}
+
+test "no letter's case splits a history" {
+  var split = List<Text>()
+  for letter in characters_where(char => unicode.is_upper(char) or unicode.is_lower(char)) {
+    name = "A{letter}a"
+    recased: List<Text> = [
+      unicode.upper(name),
+      unicode.lower(name),
+      "A{unicode.upper_char(letter)}A",
+      "a{unicode.lower_char(letter)}a",
+      "A{unicode.title_char(letter)}a",
+    ]
+    for other in recased {
+      if not (are_one_visitor(name, other) and are_one_visitor(name, unicode.nfd(other))) {
+        split.push_unique("{letter}")
+      }
+    }
+  }
+
+  expect split == []
+}
+
+test "names that read differently are different visitors" {
+  distinct_names: List<Text> = [
+    "Ana Li", "An Ali", "AnaLi", "Ana-Li", "Ana'Li", "Aña Li", "Li Ana", "Ana Li 2", "安娜", "安妮",
+  ]
+  expect records.parse(records_under(distinct_names)).map(visitor => visitor.name) == distinct_names
+}
+
+// Unicode calls these letters. U+0374 is another way to type U+02B9, and U+A78B is a capital.
+const letter_apostrophes = "\u{2b9}\u{2bb}\u{2bc}\u{374}\u{a78b}\u{a78c}"
+
+fn can_name_someone(char: Char) -> Bool {
+  // This accent's capital is the Greek letter iota, so the two are one name.
+  if char == '\u{345}' { return true }
+
+  label = unicode.category(char).label
+  (label.starts_with("L") or label == "Nd")
+    and not is_unseen(char)
+    and not letter_apostrophes.chars.has(char)
+}
+
+test "of all characters, just the letters and digits make a name" {
+  var wrong = List<Char>()
+  for char in characters_where(char => unicode.category(char) is not :unassigned | :private_use) {
+    is_accepted = (records.parse(records_under(["” {char}{char} -"])).size == 1) catch _ { false }
+    if is_accepted != can_name_someone(char) { wrong.push(char) }
+  }
+
+  expect wrong.first_items(9) == []
+}
+
+test "a trip with no exit isn't hidden by how its visitor's name was typed" with scenarios {
+  typed = each("Ana  O'Neil", "Ana\u{a0}O'Neil", "Ana O'Neil\u{200b}", "Ana O’Neil")
+  rows = """
+    visitor,date,direction
+    Ana O'Neil,2026-01-01,entry
+    Ana O'Neil,2026-01-03,exit
+    {typed},2026-06-01,entry
+    """
+  with_tool(() => {
+    text = run_command("- {ten_day_stay} --yearly 90", input: rows).stdout
+    expect text.contains("\nAna O'Neil: undecided\n") and text.ends_with("of 1 history.\n")
+  })
+}
+
+test "apostrophes, hyphens, control characters and spacing don't hide a trip" with scenarios {
+  recorded = """
+    visitor,date,direction
+    Sean O'Brien,2026-10-01,entry
+    Sean O'Brien,2026-10-10,exit
+    Sean O\u{b4}Brien,2026-12-01,entry
+    Sean O`Brien,2027-02-15,exit
+    "Ruiz, Ana-Luz",2026-12-01,entry
+    "Ruiz,Ana \u{2014} Luz",2027-02-15,exit
+    """
+  planned = """
+    visitor,entry,exit
+    Sean O\u{2bb}Brien,2027-03-01,2027-03-30
+    "Ruiz , Ana\u{2212}Luz\u{7f}",2027-03-01,2027-03-13
+    """
+  stdout = """
+    Limits: 90 days in any 180
+
+    Sean O'Brien, 2027-03-01 to 2027-03-30 (30 days): refused
+      Last permitted day  2027-03-03 (3 days)
+      Limited by          90 days in any 180
+      Earliest entry      2027-05-17
+      Count on entry day  88 of 90 days in any 180
+      Days in 2026        old 41, new 41
+      Days in 2027        old 46, new 46
+      Old counter         approved
+      MISJUDGED           the old counter approves a stay that breaks a limit
+
+    Ruiz, Ana-Luz, 2027-03-01 to 2027-03-13 (13 days): approved
+      Last permitted day  2027-03-13 (13 days)
+      Limited by          90 days in any 180
+      Earliest entry      2027-03-01
+      Count on entry day  78 of 90 days in any 180
+      Days in 2026        old 31, new 31
+      Days in 2027        old 46, new 46
+      Old counter         approved
+
+    The old counter misjudges 1 of 2 trips.
+
+    """
+  expect_run_with_plans(recorded, planned, plan_options, CommandResult { stdout })
 }

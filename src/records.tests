@@ -1,5 +1,7 @@
 import csv
 import time { Date }
+import server/scenarios { CommandResult }
+import ./main { expect_run, expect_run_with_plans, plan_options, refusal, stay_in_march }
 import ./samples { enters, leaves }
 import ./sheet { InvalidRow }
 
@@ -47,115 +49,9 @@ test "every row reaches its visitor, once and in its order" (rows: List<Typed>) 
   expect parse(text.trim_suffix("\n").replace("\n", "\r\n\r\n")) == expected
 }
 
-test "case, spaces and the way an accent was typed don't split a history" {
+test "each cell is read whatever its case and the space around it" {
   expect parse("{header}Zoë,2026-01-01,entry\n ZOE\u{308} , 2026-01-02 , Exit\n")
     == [Visitor { name: "Zoë", crossings: [enters("2026-01-01"), leaves("2026-01-02")] }]
-}
-
-fn records_under(typed: [Text]) -> Text {
-  "{header}" + typed.map(name => "\"{name}\",2026-01-01,entry\n").join("")
-}
-
-// The records and --visitor have to agree on it.
-fn are_one_visitor(name: Str, other: Str) -> Bool {
-  visitors = parse(records_under([name, other]))
-  expect visitors[0].is_named(other) == (visitors.size == 1)
-  visitors.size == 1
-}
-
-fn characters_where(is_wanted: fn(Char) -> Bool) -> List<Char> {
-  var found = List<Char>()
-  for code in 0..=0x10ffff {
-    if Char.of(u32(code)) is some(char) and is_wanted(char) { found.push(char) }
-  }
-
-  found
-}
-
-test "no kind or amount of space splits a history" {
-  for space in characters_where(char => char.is_space()) {
-    for gap in ["{space}", "{space}{space}", " {space}", "{space}\u{200b} "] {
-      expect are_one_visitor("Ana de Ruiz", "{gap}Ana{gap}de{gap}Ruiz{gap}")
-    }
-  }
-}
-
-fn is_invisible(char: Char) -> Bool {
-  unicode.is_default_ignorable(char) or (unicode.category(char) is :control and not char.is_space())
-}
-
-test "no invisible character splits a history, or passes for a name" {
-  name = "Zoe\u{308} Li".char_list()
-  for unseen in characters_where(char => is_invisible(char)) {
-    typed = "{unseen}" + name.map(char => "{char}{unseen}").join("")
-    expect are_one_visitor("Zoë Li", typed)
-    expect parse(records_under(["{unseen} {unseen}"])) fails InvalidRow {
-      line: 2,
-      reason: Problem.no_name.message,
-    }
-  }
-}
-
-// Unicode calls these letters. U+0374 is another way to type U+02B9, and U+A78B is a capital.
-const letter_apostrophes = "\u{2b9}\u{2bb}\u{2bc}\u{374}\u{a78b}\u{a78c}"
-
-fn can_name_someone(char: Char) -> Bool {
-  // This accent's capital is the Greek letter iota, so the two are one name.
-  if char == '\u{345}' { return true }
-
-  label = unicode.category(char).label
-  (label.starts_with("L") or label == "Nd")
-    and not is_invisible(char)
-    and not letter_apostrophes.chars.has(char)
-}
-
-test "of all characters, just the letters and digits make a name" {
-  var wrong = List<Char>()
-  for char in characters_where(char => unicode.category(char) is not :unassigned | :private_use) {
-    is_accepted = (parse(records_under(["” {char}{char} -"])).size == 1) catch _ { false }
-    if is_accepted != can_name_someone(char) { wrong.push(char) }
-  }
-
-  expect wrong.first_items(9) == []
-}
-
-test "the shape of an apostrophe or a hyphen doesn't split a history" {
-  apostrophe = each("'", "\u{2018}", "\u{2019}", "\u{2bc}")
-  hyphen = each("-", "\u{2010}", "\u{2011}", "\u{2013}")
-  expect are_one_visitor("Ana O'Neil-Li", "Ana O{apostrophe}Neil{hyphen}Li")
-}
-
-test "a Turkish name is one visitor's in capitals too" {
-  expect are_one_visitor("Işık Yılmaz", "IŞIK YILMAZ")
-  expect are_one_visitor("Ali Çelik", "ALİ ÇELİK")
-}
-
-test "no letter's case splits a history" {
-  var split = List<Text>()
-  for letter in characters_where(char => unicode.is_upper(char) or unicode.is_lower(char)) {
-    name = "A{letter}a"
-    recased: List<Text> = [
-      unicode.upper(name),
-      unicode.lower(name),
-      "A{unicode.upper_char(letter)}A",
-      "a{unicode.lower_char(letter)}a",
-      "A{unicode.title_char(letter)}a",
-    ]
-    for other in recased {
-      if not (are_one_visitor(name, other) and are_one_visitor(name, unicode.nfd(other))) {
-        split.push_unique("{letter}")
-      }
-    }
-  }
-
-  expect split == []
-}
-
-test "names that read differently are different visitors" {
-  distinct_names: List<Text> = [
-    "Ana Li", "An Ali", "AnaLi", "Ana-Li", "Ana'Li", "Aña Li", "Li Ana", "Ana Li 2", "安娜", "安妮",
-  ]
-  expect parse(records_under(distinct_names)).map(visitor => visitor.name) == distinct_names
 }
 
 test "a spreadsheet's export is read by its column names" {
@@ -256,4 +152,77 @@ test "damaged records don't cause a panic" (position: u8, new_byte: u8?) {
   at = Int(position) % bytes.size
   if new_byte is some(byte) { bytes[at] = byte } else { bytes.truncate(at) }
   _ = parse(bytes.utf8_lossy()) catch _ { return }
+}
+
+const anas_first_trip = "visitor,date,direction\nAna,2026-10-01,entry\nAna,2026-10-10,exit\n"
+const anas_plan = "visitor,entry,exit\nAna,2027-03-01,2027-03-30\n"
+
+test "a record in the wrong cells gives no answers" with scenarios {
+  expected = refusal(1, "line 4: the row has a date and a direction, but not in their own columns")
+  pasted = "{anas_first_trip}\"Ana,2026-12-01,entry\",,\n\"Ana,2027-02-15,exit\",,\n"
+  shifted = """
+    visitor,date,direction,port,note
+    Ana,2026-10-01,entry,,
+    Ana,2026-10-10,exit,,
+    Ana,,,2026-12-20,Entry
+    """
+  expect_run_with_plans(pasted, anas_plan, plan_options, expected)
+  expect_run(shifted, stay_in_march, expected)
+}
+
+test "a ditto mark for a name gives no answers" with scenarios {
+  ditto = each(`""""`, "”")
+  recorded = "{anas_first_trip}{ditto},2026-12-01,entry\n{ditto},2027-02-15,exit\n"
+  expected = refusal(1, "line 4: the visitor's name has no letter or digit")
+  expect_run_with_plans(recorded, anas_plan, plan_options, expected)
+}
+
+test "honest notes and names in any script are accepted" with scenarios {
+  recorded = """
+    visitor,date,direction,born,note
+    Li Nan,,,1990-05-17,single entry
+    Lin An,2026-12-01,entry,1985-02-03,"seen at the desk
+    and stamped"
+    Lin An,2027-02-15,exit,1985-02-03,"by train, at night"
+    山田,,,,
+    Cy Okafor,2026-12-20,entry,,
+
+    """
+  stdout = """
+    Planned stay: 30 days, 2027-03-01 to 2027-03-30
+    Limits: 90 days in any 180
+
+    Li Nan: approved
+      Last permitted day  2027-05-29 (90 days)
+      Limited by          90 days in any 180
+      Earliest entry      2027-03-01
+      Count on entry day  1 of 90 days in any 180
+      Old counter         approved
+
+    Lin An: refused
+      Last permitted day  2027-03-13 (13 days)
+      Limited by          90 days in any 180
+      Earliest entry      2027-05-17
+      Count on entry day  78 of 90 days in any 180
+      Days in 2026        old 31, new 31
+      Days in 2027        old 46, new 46
+      Old counter         approved
+      MISJUDGED           the old counter approves a stay that breaks a limit
+
+    山田: approved
+      Last permitted day  2027-05-29 (90 days)
+      Limited by          90 days in any 180
+      Earliest entry      2027-03-01
+      Count on entry day  1 of 90 days in any 180
+      Old counter         approved
+
+    Cy Okafor: undecided
+      To resolve   the entry on 2026-12-20 has no exit record
+      Old counter  approved
+      MISJUDGED    the old counter gives a verdict though a record is missing
+
+    The old counter misjudges 2 of 4 histories.
+
+    """
+  expect_run(recorded, stay_in_march, CommandResult { stdout })
 }
