@@ -41,17 +41,17 @@ pub fn next_row(edit reader: csv.Reader) -> Bool {
 
 // Quotes in one line's last cell and the next line's first have no comma between them. The row that
 // they make is too wide, unless the header and all the other rows are joined in the same way. The
-// header's first line then has all the columns that are needed, up to `last_needed`.
+// header's first line then has all the columns that are needed, up to `last_needed`, and the join
+// is in that line's last column.
 pub fn check_joined_lines(text: Str, last_needed: Size) {
   var reader = csv.reader(text, ',')
   if not reader.next() { return }
 
-  // Lines with `commas` commas each would be joined in the column of that number.
-  (line, last) = (reader.line, reader.row.size - 1)
+  line = reader.line
   var joins = List<Size>()
-  for commas in last_needed..last {
-    if commas > 0 and last % commas == 0 and has_line_break(reader.row[commas]) {
-      joins.push(commas)
+  for column in last_needed..reader.row.size - 1 {
+    if has_line_break(reader.row[column]) and can_join_into(reader.row.size, column + 1) {
+      joins.push(column)
     }
   }
 
@@ -60,4 +60,11 @@ pub fn check_joined_lines(text: Str, last_needed: Size) {
   }
 
   if not joins.is_empty() { fail OpenQuote { line, sign: :in_every_row } }
+}
+
+// Says whether lines of one width could be joined into a row this wide. The first line gives all
+// its cells. Each later one adds a cell fewer, since its first is merged with the cell before it.
+fn can_join_into(row_width: Size, line_width: Size) -> Bool {
+  added_per_line = line_width - 1
+  added_per_line > 0 and (row_width - line_width) % added_per_line == 0
 }

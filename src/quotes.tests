@@ -68,6 +68,10 @@ test "a header and rows that may all be joined lines are refused, but not if one
     == 1
 }
 
+test "lines of four cells can be joined into a row of seven or ten, but of no width between" {
+  expect [5, 6, 7, 8, 9, 10].filter(width => can_join_into(width, 4)) == [7, 10]
+}
+
 table LineEnding | text: Str {
   lf             | "\n"
   cr_lf          | "\r\n"
