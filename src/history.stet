@@ -1,4 +1,4 @@
-// A visitor's complete trips, and the count of the days that they cover.
+// A visitor's trips, each with both its dates, and the count of the days that they cover.
 import time { Date }
 import ./calendar { Day, DayCount }
 
@@ -47,7 +47,8 @@ proof fn one_more_trip(trips: [Trip], added: Trip, from: Int, until: Int) {
   one_more_trip(trips, added, from, until - 1)
 }
 
-// The trips lie in `first..until`. Running totals over that span make each count a subtraction.
+// The trips may be recorded ones, or approved ones that are still to come. `totals[n]` is how many
+// of the n days from `first` on are in a trip, which makes each count a subtraction.
 pub type History { pub readonly trips: List<Trip>, first: Day, totals: List<DayCount> }
   claim @totals.size >= 1
   claim every trip in @trips {

@@ -1,4 +1,6 @@
 // The limits on a visitor's days, and how each one counts a day of a stay.
+//
+// Here `trips` and `known` have both the recorded trips and any approved ones.
 import ./calendar { Day, DayCount }
 import ./history { History, Trip, days_present, was_present }
 
@@ -24,7 +26,8 @@ pub Rolling is FromText {
 
 pub type Limit = per_visit(DayCount) | yearly(YearlyDays) | rolling(Rolling)
 
-// Counts the days in `from..until` that are in a past trip, in the stay `entry..=exit`, or in both.
+// Counts the days in `from..until` that are in one of the trips, in the stay `entry..=exit`, or in
+// both.
 pub spec fn days_with_stay(trips: [Trip], entry: Int, exit: Int, from: Int, until: Int) -> Int {
   decreases until - from
   claim 0 <= result <= max(until - from, 0)
@@ -52,7 +55,7 @@ pub spec fn is_satisfied(limit: Limit, trips: [Trip], entry: Int, day: Int) -> B
   }
 }
 
-// Every day from the entry on counts, so the past trips only matter before it.
+// Every day from the entry on counts, so the other trips only matter before it.
 pub proof fn split_at_entry(trips: [Trip], entry: Int, exit: Int, from: Int, until: Int) {
   require from <= until <= exit + 1
   claim days_with_stay(trips, entry, exit, from, until)
@@ -76,39 +79,39 @@ fn Limit.counts_from(self, entry: Day, day: Day) -> Int {
   }
 }
 
-pub fn Limit.count(self, past: History, entry: Day, day: Day) -> Int {
+pub fn Limit.count(self, known: History, entry: Day, day: Day) -> Int {
   require entry <= day
-  claim result == counted(self, past.trips, entry, day)
+  claim result == counted(self, known.trips, entry, day)
 
   from = @counts_from(entry, day)
-  proof split_at_entry(past.trips, entry, day, from, day + 1)
-  if from < entry { past.days_in(from, entry) + day + 1 - entry } else { day + 1 - from }
+  proof split_at_entry(known.trips, entry, day, from, day + 1)
+  if from < entry { known.days_in(from, entry) + day + 1 - entry } else { day + 1 - from }
 }
 
-pub fn Limit.permits(self, past: History, entry: Day, day: Day) -> Bool {
+pub fn Limit.permits(self, known: History, entry: Day, day: Day) -> Bool {
   require entry <= day
-  claim result == is_satisfied(self, past.trips, entry, day)
+  claim result == is_satisfied(self, known.trips, entry, day)
 
-  @count(past, entry, day) <= @allowance()
+  @count(known, entry, day) <= @allowance()
 }
 
 // Says whether a trip that satisfies the limit still would if another were taken too.
-pub fn Limit.survives(self, past: History, trip: Trip, added: Trip) -> Bool {
+pub fn Limit.survives(self, known: History, trip: Trip, added: Trip) -> Bool {
   proved require every day in trip.entry..trip.exit + 1 {
-    is_satisfied(self, past.trips, trip.entry, day)
+    is_satisfied(self, known.trips, trip.entry, day)
   }
 
   claim result == every day in trip.entry..trip.exit + 1 {
-    is_satisfied(self, past.trips + [added], trip.entry, day)
+    is_satisfied(self, known.trips + [added], trip.entry, day)
   }
 
   if trip.entry <= added.entry or added.exit + @reach() < trip.entry {
     // The added days come too late, or too early, to be in any of the trip's counts.
     prove every day in trip.entry..trip.exit + 1 {
-      is_satisfied(self, past.trips + [added], trip.entry, day)
+      is_satisfied(self, known.trips + [added], trip.entry, day)
     } by {
       // Each day's count is the one that satisfied the limit before.
-      count_is_unchanged(self, past.trips, added, trip.entry, day)
+      count_is_unchanged(self, known.trips, added, trip.entry, day)
     }
 
     return true
@@ -116,9 +119,9 @@ pub fn Limit.survives(self, past: History, trip: Trip, added: Trip) -> Bool {
 
   // A count grows during a trip, so the last day is the likeliest to be over.
   for day in reverse trip.entry..trip.exit + 1 {
-    proof count_with_another(self, past.trips, added, trip.entry, day)
-    more = past.days_added(added, @counts_from(trip.entry, day), trip.entry)
-    if @count(past, trip.entry, day) + more > @allowance() { return false }
+    proof count_with_another(self, known.trips, added, trip.entry, day)
+    more = known.days_added(added, @counts_from(trip.entry, day), trip.entry)
+    if @count(known, trip.entry, day) + more > @allowance() { return false }
   }
 
   true

@@ -1,4 +1,6 @@
 // How long a stay may last, and how soon it may begin.
+//
+// Here `trips` and `known` have both the recorded trips and any approved ones.
 part no_overstay
 
 import ./calendar { Day, last_day }
@@ -14,11 +16,11 @@ pub spec fn is_permitted(limits: [Limit], trips: [Trip], entry: Int, exit: Int) 
   every day in entry..exit + 1 { is_permitted_day(limits, trips, entry, day) }
 }
 
-fn permits_day(limits: [Limit], past: History, entry: Day, day: Day) -> Bool {
+fn permits_day(limits: [Limit], known: History, entry: Day, day: Day) -> Bool {
   require entry <= day
-  claim result == is_permitted_day(limits, past.trips, entry, day)
+  claim result == is_permitted_day(limits, known.trips, entry, day)
 
-  limits.all(one => one.permits(past, entry, day))
+  limits.all(one => one.permits(known, entry, day))
 }
 
 pub spec fn broken_limits(limits: [Limit], trips: [Trip], entry: Int, day: Int) -> [Limit] {
@@ -27,11 +29,11 @@ pub spec fn broken_limits(limits: [Limit], trips: [Trip], entry: Int, day: Int) 
   limits.filter(one => not is_satisfied(one, trips, entry, day))
 }
 
-pub fn broken_on(limits: [Limit], past: History, entry: Day, day: Day) -> List<Limit> {
+pub fn broken_on(limits: [Limit], known: History, entry: Day, day: Day) -> List<Limit> {
   require entry <= day
-  claim result == broken_limits(limits, past.trips, entry, day)
+  claim result == broken_limits(limits, known.trips, entry, day)
 
-  limits.filter(one => not one.permits(past, entry, day))
+  limits.filter(one => not one.permits(known, entry, day))
 }
 
 // A stay from `entry` is permitted exactly if it ends by `found`.
@@ -42,11 +44,11 @@ pub spec fn is_last_permitted_day(found: Day?, limits: [Limit], trips: [Trip], e
 }
 
 // Returns none if even the day of entry would break a limit.
-pub fn last_permitted_day(limits: [Limit], past: History, entry: Day) -> Day? {
-  claim is_last_permitted_day(result, limits, past.trips, entry)
+pub fn last_permitted_day(limits: [Limit], known: History, entry: Day) -> Day? {
+  claim is_last_permitted_day(result, limits, known.trips, entry)
 
   for day in entry..last_day + 1 {
-    if not permits_day(limits, past, entry, day) {
+    if not permits_day(limits, known, entry, day) {
       return if day == entry { none } else { day - 1 }
     }
   }
@@ -71,8 +73,8 @@ pub spec fn is_earliest_entry(found: Day?, limits: [Limit], trips: [Trip], plann
 
 // Finds the first day, from the planned entry on, on which a stay as long as the planned one may
 // begin. Returns none if there's none before the calendar ends.
-pub fn earliest_entry(limits: [Limit], past: History, planned: Trip) -> Day? {
-  claim is_earliest_entry(result, limits, past.trips, planned)
+pub fn earliest_entry(limits: [Limit], known: History, planned: Trip) -> Day? {
+  claim is_earliest_entry(result, limits, known.trips, planned)
 
   length = planned.length()
   spec nights = length - 1
@@ -80,9 +82,9 @@ pub fn earliest_entry(limits: [Limit], past: History, planned: Trip) -> Day? {
   // Without this, each visitor's search would run to the end of the calendar.
   if limits.first_where(one => one.rules_out(length)) is some(ruling) {
     prove every earlier in planned.entry..last_day + 1 - nights {
-      not is_permitted(limits, past.trips, earlier, earlier + nights)
+      not is_permitted(limits, known.trips, earlier, earlier + nights)
     } by {
-      limit.ruled_out_stay_breaks_limit(ruling, past.trips, earlier, earlier + nights)
+      limit.ruled_out_stay_breaks_limit(ruling, known.trips, earlier, earlier + nights)
     }
 
     return none
@@ -93,13 +95,13 @@ pub fn earliest_entry(limits: [Limit], past: History, planned: Trip) -> Day? {
     invariant planned.entry <= entry <= day <= entry + length
 
     // The days so far stay permitted when the entry moves later, so the search never goes back.
-    invariant is_permitted(limits, past.trips, entry, day - 1)
+    invariant is_permitted(limits, known.trips, entry, day - 1)
 
     if day == entry + length { return entry }
-    if permits_day(limits, past, entry, day) {
+    if permits_day(limits, known, entry, day) {
       day += 1
     } else {
-      proof later_entry_is_permitted(limits, past.trips, entry, day - 1)
+      proof later_entry_is_permitted(limits, known.trips, entry, day - 1)
       entry += 1
       day = max(day, entry)
     }
