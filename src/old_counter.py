@@ -27,4 +27,5 @@ def approves(pairs, entry, exit, yearly_limit):
 
 def approves_each(pairs, stays, yearly_limit):
     trips = to_trips(pairs)
-    return [stay_counter.may_stay(trips, stay, yearly_limit) for stay in to_trips(stays)]
+    planned = [stay_counter.Trip(stay.entry, stay.exit) for stay in stays]
+    return [stay_counter.may_stay(trips, trip, yearly_limit) for trip in planned]

@@ -7,6 +7,9 @@ pub data Crossing { date: Date, direction: Direction }
 // A trip as the old module pairs it. A side is none if its record is missing.
 pub data Pair { entry: Date?, exit: Date? }
 
+// A planned stay, which always has both its dates.
+pub data Stay { entry: Date, exit: Date }
+
 pub port OldCounter {
   // Pairs one visitor's records, in order of date. Those of one day keep the order given.
   pair(crossings: [Crossing]) readonly -> List<Pair>
@@ -16,5 +19,5 @@ pub port OldCounter {
   approves(pairs: [Pair], entry: Date, exit: Date, yearly_limit: Int?) readonly -> Bool
 
   // Asks that about each stay by itself. A long history is sent to Python just once.
-  approves_each(pairs: [Pair], stays: [Pair], yearly_limit: Int?) readonly -> List<Bool>
+  approves_each(pairs: [Pair], stays: [Stay], yearly_limit: Int?) readonly -> List<Bool>
 }

@@ -50,7 +50,8 @@ test "a stay is judged by its own calendar years" {
 }
 
 test "each of several stays is judged as if it were the only one" {
-  (three_days, four_days) = (whole("2027-02-01", "2027-02-03"), whole("2027-03-01", "2027-03-04"))
+  three_days = Stay { entry: date("2027-02-01"), exit: date("2027-02-03") }
+  four_days = Stay { entry: date("2027-03-01"), exit: date("2027-03-04") }
   past = [whole("2027-01-01", "2027-01-02")]
   expect OldCounter.approves_each(past, [three_days, four_days, three_days], 5)
     == [true, false, true]

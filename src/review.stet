@@ -7,7 +7,7 @@ import ./calendar { Day }
 import ./clash
 import ./history { History, Trip, days_present, days_present_in_year, was_present }
 import ./limit { Limit, Rolling, YearlyDays }
-import ./old_counter { Crossing, OldCounter, Pair }
+import ./old_counter { Crossing, OldCounter, Stay }
 import ./pairing { Paired }
 import ./under_way { DaysLeft, Situation }
 

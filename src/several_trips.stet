@@ -106,8 +106,8 @@ pub fn of_trips(
       and is_lowest_yearly(yearly_limit, limits)
       and stays.size == trips.size
       and every at, asked in stays {
-        (asked.entry is some(entry) and time.epoch_day(entry) == trips[at].entry)
-          and (asked.exit is some(exit) and time.epoch_day(exit) == trips[at].exit)
+        time.epoch_day(asked.entry) == trips[at].entry
+          and time.epoch_day(asked.exit) == trips[at].exit
       }
   }
 
@@ -126,7 +126,7 @@ pub fn of_trips(
   old_days = OldCounter.days_by_year(pairs)
   years = count_years(situation.finished(), old_days)
   stays =
-    trips.map(trip => Pair { entry: calendar.date(trip.entry), exit: calendar.date(trip.exit) })
+    trips.map(trip => Stay { entry: calendar.date(trip.entry), exit: calendar.date(trip.exit) })
   old_verdicts = OldCounter.approves_each(pairs, stays, lowest_yearly(limits))
 
   var reviews = List<Review>(), approved = List<Trip>()
