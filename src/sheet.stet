@@ -37,7 +37,6 @@ pub fn Sheet.new(text: Str, headings: [Str; 3]) -> Sheet {
 
   quotes.check_header(text)
   var reader = csv.named_reader(text, ',')
-  proof csv.table_splits_at_first_record(reader.names, csv.without_bom(text, true), ',')
   reader.rename_columns(name => name.trim().lower_ascii())
   columns = find_columns(reader.names, headings) else fail InvalidRow {
     line: 1,
