@@ -15,14 +15,18 @@
 ## Other rules
 ### Counting
 - Leaving and returning on one day begins a new visit, so the per-visit count starts again, while the yearly and rolling counts carry on. With only `--per-visit 45`, someone can be in the country on 89 days in a row, and then do it again.
+- The earliest entry is never before the planned one.
 - A past overstay doesn't bar the next trip. Its days count like any others.
 - A record that's dated after the planned entry makes the answer undecided, even the entry of a trip that's under way. If no other record lacks a partner, only the old counter's days are compared then, and not its verdict.
 - The old counter gets the lowest of the user's yearly limits. Without one, it approves every stay.
 
 ### The plans
 - A repeated row is another trip. It overlaps the first if that was approved, unless it's a day trip, which is approved again and counts once.
-- Of two approved trips with one entry day, "Limited by" gives the shorter first.
-- A row that's under way, but undecided because of an earlier record, has no "Days left", and its own entry isn't listed as one to resolve.
+- A row's last permitted day and earliest entry are those with which it would be approved, beside the approved trips above it.
+- "Limited by" gives the limits that one more day would break on that day, and then the approved trips that the longer stay would overlap or push over a limit. Those come earliest first, and of two with one entry day, the shorter first.
+- "Count on entry day" includes the approved trips' days up to that day. "Days in" goes by finished trips in the records, and the old counter knows nothing of other plans.
+- A row that's under way has "Days left" in place of "Earliest entry". Once it's approved, another with the same entry date is an ordinary row.
+- An earlier record with no partner leaves even a row that's under way undecided. It has no "Days left" then, and its own entry isn't listed as one to resolve.
 - "Still here?" comes straight after the line that lists the last entry. A block that only says that the records run to that entry's date doesn't have it.
 - The whole file is checked, even the rows that `--visitor` leaves out. Plans with no rows give a report of 0 trips.
 
