@@ -6,7 +6,7 @@
 3. Nobody is given less than the limits and their approved trips allow: the day after the last permitted day would break a limit, or overlap an approved trip or push it over a limit, and so would any entry before the earliest one.
 4. A record with no partner, whether an entry or an exit, makes the answer undecided until staff resolve it, with no dates and no new counts. The one exception is the entry of a trip that's under way, for its own row and, once that's approved, for the rows below it.
 5. Reading a file and pairing its records never lose, change or make up a row. If a file is accepted, that holds whatever its quotes and line endings.
-6. A history, or a row of the plans, is reported as misjudged exactly when the old counter's days or verdict differ from the new ones.
+6. A history, or a row of the plans, is reported as misjudged exactly when the old counter's days or verdict differ from the new ones. Only the days are compared if complete records run past the planned entry.
 7. Every row of the plans is judged once, and no row changes the answer to a row above it or to another visitor.
 8. `--today` changes no answer for a visitor who has no row under way.
 9. "Days left" always agrees with "Last permitted day".
@@ -17,7 +17,7 @@
 - Leaving and returning on one day begins a new visit, so the per-visit count starts again, while the yearly and rolling counts carry on. With only `--per-visit 45`, someone can be in the country on 89 days in a row, and then do it again.
 - The earliest entry is never before the planned one.
 - A past overstay doesn't bar the next trip. Its days count like any others.
-- A record that's dated after the planned entry makes the answer undecided, even the entry of a trip that's under way. If no other record lacks a partner, only the old counter's days are compared then, and not its verdict.
+- A record that's dated after the planned entry makes the answer undecided, even the entry of a trip that's under way.
 - The old counter gets the lowest of the user's yearly limits. Without one, it approves every stay.
 
 ### The plans
